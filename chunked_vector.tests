@@ -1,0 +1,77 @@
+import sim
+import tasks
+
+fn counting_to(size: Size) -> ChunkedVector<Int> {
+  var vector = ChunkedVector<Int>.new()
+  for n in 0..size { vector.push(n) }
+  vector
+}
+
+test "an empty vector has nothing to get or pop" {
+  var vector = ChunkedVector<Text>.new()
+  expect vector.is_empty() and vector.get(0) is none and vector.last() is none
+  expect vector.pop() is none and vector.size == 0
+}
+
+test "get finds nothing outside the vector" {
+  vector = counting_to(each(1, 16, 17, 300))
+  expect vector.get(each(Int.min_value(), -1, vector.size, Int.max_value())) is none
+}
+
+test "at panics outside the vector" {
+  sim.allow_panics(1)
+  index = each(-1, 20)
+  expect tasks.isolated(() => counting_to(20).at(index)) fails tasks.StopReport(_)
+}
+
+test "an item can be changed in place" {
+  var vector = counting_to(40)
+  vector.at(3) += 100
+  if edit vector.get(20) is some(item) { item = -1 }
+  if edit vector.last() is some(item) { item *= 2 }
+  expect vector.at(3) == 103 and vector.at(20) == -1 and vector.pop() == 78
+}
+
+unique type Ticket { number: Int }
+
+test "it holds items that can't be copied" {
+  var vector = ChunkedVector<Ticket>.new()
+  for number in 0..500 { vector.push(Ticket { number }) }
+  for number in reverse 0..500 { expect vector.pop()?.number == number }
+}
+
+// Runs of pushes and pops are long enough to cross several blocks, and to rebuild the directory.
+type Step = push(u8) | pop(u8) | overwrite(u16)
+
+test "it behaves like a List" (steps: List<Step>) {
+  var vector = ChunkedVector<Text>.new(), model = List<Text>()
+  for number, step in steps {
+    match step {
+      :push(count) => for n in 0..count {
+        vector.push("{number}.{n}")
+        model.push("{number}.{n}")
+      }
+      :pop(count) => for _ in 0..count { expect vector.pop() == model.pop() }
+      :overwrite(index) => {
+        if edit vector.get(index) is some(item) { item = "{number}" }
+        if edit model.get(index) is some(item) { item = "{number}" }
+      }
+    }
+
+    expect vector.size == model.size and vector.last() == model.last()
+    for index, item in model { expect vector.at(index) == item }
+  }
+}
+
+test "every item can be found at each moment of a rebuild" {
+  var vector = ChunkedVector<Int>.new()
+  for n in 0..3000 {
+    vector.push(n)
+    for index in 0..vector.size by 16 { expect vector.at(index) == index }
+  }
+
+  while vector.pop() is some(n) {
+    expect n == vector.size
+    for index in 0..vector.size by 16 { expect vector.at(index) == index }
+  }
+}
