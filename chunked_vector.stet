@@ -23,7 +23,29 @@ pub unique type ChunkedVector<T: Owned> {
 
   // The block after the tail, if it has been emptied and the tail hasn't.
   spare: List<T>? = none,
+
+  blocks_allocated: Int = 1,
+  blocks_released: Int = 0,
 }
+
+// Totals since a vector was made. Subtract two readings to see what some calls cost. There's no
+// count of items copied, since none ever is.
+pub data Work {
+  blocks_allocated: Int,
+  blocks_released: Int,
+
+  // How often the directory has been given new storage, to grow or to shrink.
+  rebuilds: Int,
+
+  // Directory entries that were moved to new storage, and that were then cleared from the old. A
+  // push or a pop adds at most 8 to these two together.
+  entries_moved: Int,
+  entries_cleared: Int,
+}
+
+// The slots that a vector has allocated and isn't using. An item slot is as large as an item, and a
+// directory slot is as large as an empty List.
+pub data Unused { item_slots: Int, directory_slots: Int }
 
 // Makes an empty vector, and allocates its first block and its directory.
 pub fn ChunkedVector.new() -> ChunkedVector<T> {
@@ -64,17 +86,44 @@ pub fn ChunkedVector.pop(edit self) -> ignorable T? {
   @size -= 1
 
   // One empty block is kept, or a caller at a boundary would allocate and release it over and over.
-  if @tail.is_empty() { @spare = none }
+  if @tail.is_empty() and @spare is not none {
+    @spare = none
+    @blocks_released += 1
+  }
+
   item
+}
+
+pub fn ChunkedVector.work(self) -> Work {
+  Work {
+    blocks_allocated: @blocks_allocated,
+    blocks_released: @blocks_released,
+    rebuilds: @directory.rebuilds,
+    entries_moved: @directory.entries_moved,
+    entries_cleared: @directory.entries_cleared,
+  }
+}
+
+pub fn ChunkedVector.unused(self) -> Unused {
+  spare_slots = if @spare is none { 0 } else { layout.block_size_at(@tail_end()) }
+  Unused {
+    item_slots: @tail_end() - @size + spare_slots,
+    directory_slots: @directory.unused_slots(),
+  }
 }
 
 // The index just past the tail's last slot.
 fn ChunkedVector.tail_end(self) -> Int { @tail_start + layout.block_size_at(@tail_start) }
 
 fn ChunkedVector.enter_next_block(edit self) {
-  next = @spare.take() else list_with_room<T>(layout.block_size_at(@size))
+  next = @spare.take() else @allocate_block()
   @directory.push(replace(edit @tail, next))
   @tail_start = @size
+}
+
+fn ChunkedVector.allocate_block(edit self) -> List<T> {
+  @blocks_allocated += 1
+  list_with_room(layout.block_size_at(@size))
 }
 
 fn ChunkedVector.enter_previous_block(edit self) {

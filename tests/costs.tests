@@ -1,0 +1,116 @@
+// Checks what the counters say, as a user of the package would. test/heap.stet compares them with
+// what's really allocated.
+import chunked_vector { ChunkedVector, Unused, Work }
+
+// The blocks that a vector should hold, worked out from the rules alone.
+type Model { size: Int = 0, block_sizes: List<Int> = [16], slots: Int = 16, released: Int = 0 }
+
+fn Model.push(edit self) {
+  if @size == @slots {
+    var block_size = 16
+    while block_size * block_size <= @slots { block_size *= 2 }
+    @block_sizes.push(block_size)
+    @slots += block_size
+  }
+
+  @size += 1
+}
+
+fn Model.pop(edit self) {
+  if @size > 0 { @size -= 1 }
+  if @block_sizes is [.., second_last, last] and @size <= @slots - last - second_last {
+    @slots -= last
+    @block_sizes.pop()
+    @released += 1
+  }
+}
+
+type Pair { vector: ChunkedVector<u8> = ChunkedVector.new(), model: Model = Model {} }
+
+// Pushes or pops until the vector has this size, and checks the counters after every call.
+fn Pair.resize(edit self, size: Int) {
+  while @vector.size != size {
+    before = @vector.work()
+    if @vector.size < size {
+      @vector.push(0)
+      @model.push()
+    } else {
+      @vector.pop()
+      @model.pop()
+    }
+
+    after = @vector.work()
+    expect entries_handled(after) - entries_handled(before) <= 8
+    expect after.rebuilds - before.rebuilds <= 1
+    expect after.blocks_released == @model.released
+    expect after.blocks_allocated == @model.released + @model.block_sizes.size
+
+    unused = @vector.unused()
+    root = @vector.size.isqrt() + 1
+    expect unused.item_slots == @model.slots - @model.size
+    expect unused.item_slots <= max(32, 4 * root)
+    expect unused.directory_slots <= 11 * root + 8
+  }
+}
+
+fn entries_handled(work: Work) -> Int { work.entries_moved + work.entries_cleared }
+
+test "a new vector has one block and a small directory" {
+  vector = ChunkedVector<u8>.new()
+  expect vector.unused() == Unused { item_slots: 16, directory_slots: 8 }
+  expect vector.work() == Work {
+    blocks_allocated: 1,
+    blocks_released: 0,
+    rebuilds: 0,
+    entries_moved: 0,
+    entries_cleared: 0,
+  }
+}
+
+type SmallSize = Int where 0 <= it <= 1500
+
+test "the counters agree with a model, however the size wanders" (sizes: List<SmallSize>) {
+  var pair = Pair {}
+  for size in sizes { pair.resize(size) }
+}
+
+test "a long vector gives its space back as it's emptied" {
+  var pair = Pair {}
+  pair.resize(300_000)
+  pair.resize(0)
+  expect pair.vector.unused() == Unused { item_slots: 16, directory_slots: 8 }
+
+  // Every entry that a rebuild moved has left an empty one to clear.
+  work = pair.vector.work()
+  expect work.entries_moved > 0 and work.entries_cleared == work.entries_moved
+}
+
+test "an empty block is released when the one before it empties, and not sooner" {
+  var pair = Pair {}
+  pair.resize(33)
+  pair.resize(17)
+  expect pair.vector.work().blocks_released == 0 and pair.vector.unused().item_slots == 31
+  pair.resize(16)
+  expect pair.vector.work().blocks_released == 1 and pair.vector.unused().item_slots == 16
+}
+
+test "going back and forth stops allocating after the first time, at any size" {
+  swing = each(1, 2, 16)
+  is_growing = each(true, false)
+  var pair = Pair {}
+  for n in 0..1100 {
+    low = if is_growing { n } else { 1100 - n }
+    pair.resize(low)
+    pair.resize(low + swing)
+    pair.resize(low)
+
+    before = pair.vector.work()
+    for _ in 0..3 {
+      pair.resize(low + swing)
+      pair.resize(low)
+    }
+
+    after = pair.vector.work()
+    expect after.blocks_allocated == before.blocks_allocated and after.rebuilds == before.rebuilds
+  }
+}
