@@ -9,7 +9,7 @@ import ./directory { Directory, list_with_room }
 import ./layout
 
 // It's unique so that it's never copied implicitly. That would be a long pause, and the copy's
-// lists would lose the room that was reserved in them.
+// lists would lose the room that was reserved in them. `clone` makes a copy on request.
 pub unique type ChunkedVector<T: Owned> {
   pub readonly size: Size = 0,
 
@@ -71,6 +71,30 @@ pub fn ChunkedVector.get(self, index: Int) -> edit T? {
 
 pub fn ChunkedVector.last(self) -> edit T? { @get(@size - 1) }
 
+// Returns the items from an index to the end of its block, which can be read or changed in place.
+// There's at least one. It panics if there's no item at that index.
+pub fn ChunkedVector.chunk_from(self, index: Int) -> edit [T] {
+  require 0 <= index < @size
+
+  if index >= @tail_start { return @tail[index - @tail_start..] }
+  position = layout.locate(index)
+  @directory.block(position.block)[position.offset..]
+}
+
+// Goes through the items in order, as one slice for each block. No slice is empty.
+pub fn ChunkedVector.chunks(self) -> Chunks<T> { Chunks { vector: self, index: 0 } }
+
+pub type Chunks<T: Owned> { vector: read ChunkedVector<T>, index: Size }
+
+pub Chunks<T> is Iterator {
+  fn next(edit self) -> [T]? {
+    if @index == @vector.size { return none }
+    chunk = @vector.chunk_from(@index)
+    @index += chunk.size
+    chunk
+  }
+}
+
 // Adds an item at the end.
 pub fn ChunkedVector.push(edit self, take item: T) {
   if @size == @tail_end() { @enter_next_block() } else { @directory.step() }
@@ -92,6 +116,17 @@ pub fn ChunkedVector.pop(edit self) -> ignorable T? {
   }
 
   item
+}
+
+// Copies every item into a new vector, which has its own counters. It takes time in proportion to
+// the size.
+pub fn ChunkedVector.clone<T: Owned + Copy>(self) -> ChunkedVector<T> {
+  var other = ChunkedVector<T>.new()
+  for chunk in @chunks() {
+    for item in chunk { other.push(item) }
+  }
+
+  other
 }
 
 pub fn ChunkedVector.work(self) -> Work {

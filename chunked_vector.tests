@@ -60,6 +60,8 @@ test "it behaves like a List" (steps: List<Step>) {
 
     expect vector.size == model.size and vector.last() == model.last()
     for index, item in model { expect vector.at(index) == item }
+    expect vector.chunks().map(chunk => copy chunk).flatten() == model
+    expect vector.chunks().all(chunk => not chunk.is_empty())
   }
 }
 
@@ -74,4 +76,48 @@ test "every item can be found at each moment of a rebuild" {
     expect n == vector.size
     for index in 0..vector.size by 16 { expect vector.at(index) == index }
   }
+}
+
+fn chunk_sizes(vector: ChunkedVector<Int>) -> List<Int> { vector.chunks().map(chunk => chunk.size) }
+
+test "there's a chunk for each block that has items" {
+  expect chunk_sizes(counting_to(0)) == []
+  expect chunk_sizes(counting_to(300)) == List.filled(16, 16) + [32, 12]
+
+  var vector = counting_to(33)
+  vector.pop()
+  expect chunk_sizes(vector) == [16, 16]
+}
+
+test "a chunk can start partway through a block, and be changed in place" {
+  var vector = counting_to(20)
+  expect vector.chunk_from(13) == [13, 14, 15] and vector.chunk_from(18) == [18, 19]
+  vector.chunk_from(14).fill(0)
+  vector.chunk_from(19).fill(-1)
+  expect vector.chunk_from(13) == [13, 0, 0] and vector.chunk_from(16) == [16, 17, 18, -1]
+}
+
+test "chunk_from panics outside the vector" {
+  sim.allow_panics(1)
+  index = each(-1, 20)
+  expect tasks.isolated(() => counting_to(20).chunk_from(index).size) fails tasks.StopReport(_)
+}
+
+test "a chunk keeps its items as the vector grows past it and shrinks back" {
+  var vector = counting_to(288)
+  before = vector.chunks().map(chunk => copy chunk)
+  for n in 0..5000 { vector.push(n) }
+  expect vector.chunks().map(chunk => copy chunk).starts_with(before)
+  for _ in 0..5000 { vector.pop() }
+  expect vector.chunks().map(chunk => copy chunk) == before
+}
+
+test "a clone has the same items, and goes its own way" {
+  var vector = counting_to(300)
+  var other = vector.clone()
+  expect other.chunks().list() == vector.chunks().list()
+  other.at(0) = -1
+  other.push(300)
+  vector.pop()
+  expect vector.at(0) == 0 and vector.size == 299 and other.size == 301
 }
