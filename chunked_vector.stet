@@ -5,6 +5,7 @@
 
 pub module
 
+import hint
 import ./directory { Directory, list_with_room }
 import ./layout
 
@@ -17,9 +18,10 @@ pub unique type ChunkedVector<T: Owned> {
   directory: Directory<T>,
 
   // The block that pushes and pops work on. It may be empty or full. It's kept out of the directory
-  // so that most of those calls need no lookup.
+  // so that most of those calls need no lookup. Its slots are for the indexes tail_start..tail_end.
   tail: List<T>,
   tail_start: Size = 0,
+  tail_end: Size,
 
   // The block after the tail, if it has been emptied and the tail hasn't.
   spare: List<T>? = none,
@@ -49,7 +51,8 @@ pub data Unused { item_slots: Int, directory_slots: Int }
 
 // Makes an empty vector, and allocates its first block and its directory.
 pub fn ChunkedVector.new() -> ChunkedVector<T> {
-  ChunkedVector { directory: Directory.new(), tail: list_with_room(layout.block_size_at(0)) }
+  tail_end = layout.block_size_at(0)
+  ChunkedVector { directory: Directory.new(), tail: list_with_room(tail_end), tail_end }
 }
 
 pub fn ChunkedVector.is_empty(self) -> Bool { @size == 0 }
@@ -96,14 +99,14 @@ pub Chunks<T> is Iterator {
 }
 
 // Adds an item at the end.
-pub fn ChunkedVector.push(edit self, take item: T) {
-  if @size == @tail_end() { @enter_next_block() } else { @directory.step() }
+pub inline fn ChunkedVector.push(edit self, take item: T) {
+  if @size == @tail_end { @enter_next_block() } else { @directory.step() }
   @tail.push(item)
   @size += 1
 }
 
 // Removes the last item and returns it, or returns none if the vector is empty.
-pub fn ChunkedVector.pop(edit self) -> ignorable T? {
+pub inline fn ChunkedVector.pop(edit self) -> ignorable T? {
   if @size == 0 { return none }
   if @tail.is_empty() { @enter_previous_block() } else { @directory.step() }
   item = @tail.pop()
@@ -140,20 +143,16 @@ pub fn ChunkedVector.work(self) -> Work {
 }
 
 pub fn ChunkedVector.unused(self) -> Unused {
-  spare_slots = if @spare is none { 0 } else { layout.block_size_at(@tail_end()) }
-  Unused {
-    item_slots: @tail_end() - @size + spare_slots,
-    directory_slots: @directory.unused_slots(),
-  }
+  spare_slots = if @spare is none { 0 } else { layout.block_size_at(@tail_end) }
+  Unused { item_slots: @tail_end - @size + spare_slots, directory_slots: @directory.unused_slots() }
 }
 
-// The index just past the tail's last slot.
-fn ChunkedVector.tail_end(self) -> Int { @tail_start + layout.block_size_at(@tail_start) }
-
 fn ChunkedVector.enter_next_block(edit self) {
+  hint.no_inline()
   next = @spare.take() else @allocate_block()
   @directory.push(replace(edit @tail, next))
   @tail_start = @size
+  @tail_end = @size + layout.block_size_at(@size)
 }
 
 fn ChunkedVector.allocate_block(edit self) -> List<T> {
@@ -162,6 +161,8 @@ fn ChunkedVector.allocate_block(edit self) -> List<T> {
 }
 
 fn ChunkedVector.enter_previous_block(edit self) {
+  hint.no_inline()
   @spare = replace(edit @tail, @directory.pop())
+  @tail_end = @tail_start
   @tail_start -= @tail.size
 }

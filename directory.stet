@@ -10,6 +10,8 @@
 // When all have moved, the steps go on to clear the emptied entries, shown as dashes. Dropping them
 // all at once would visit each one, and that's a pause too.
 
+import hint
+
 // The most entries that one step moves or clears. A rebuild of n entries has 2n of those to do, and
 // each push adds two. It must be over within n / 2 pushes or pops, when the next one may be due.
 pub const entries_per_step = 8
@@ -37,7 +39,7 @@ pub fn Directory.new() -> Directory<T> {
 
 // Outside a rebuild, the test is just the bounds check that any lookup has.
 pub fn Directory.block(self, number: Int) -> edit List<T> {
-  if number < @entries.size { @entries[number] } else { @previous[number] }
+  if 0 <= number < @entries.size { @entries[number] } else { @previous[number] }
 }
 
 // Adds a block, and takes one step.
@@ -62,7 +64,7 @@ pub fn Directory.pop(edit self) -> List<T> {
 
 // Does a little of the rebuild, if there is one. The steps in push and pop are enough to finish in
 // time, and further ones give back the previous storage sooner.
-pub fn Directory.step(edit self) {
+pub inline fn Directory.step(edit self) {
   if @is_rebuilding() { @continue_rebuild() }
 }
 
@@ -81,6 +83,7 @@ fn Directory.begin_rebuild(edit self) {
 }
 
 fn Directory.continue_rebuild(edit self) {
+  hint.no_inline()
   moves = min(entries_per_step, @size - @entries.size)
   for _ in 0..moves { @entries.push(@previous[@entries.size].take()) }
   @entries_moved += moves

@@ -20,7 +20,7 @@ pub fn locate(index: Size) -> Position {
 
   // If all blocks were of this size, the index would be in block `index >> shift`. The earlier ones
   // are smaller, so there are more of them, by 8 + 16 + … + size / 4.
-  extra_blocks = (size - smallest_size) / 2
+  extra_blocks = (size >> 1) - smallest_size / 2
   Position { block: (index >> shift_at(index)) + extra_blocks, offset: index & (size - 1) }
 }
 
