@@ -16,6 +16,8 @@ const smallest_size = 1 << smallest_shift
 pub data Position { block: Int, offset: Int }
 
 pub fn locate(index: Size) -> Position {
+  claim result.block >= 0 and 0 <= result.offset <= index and result.offset < block_size_at(index)
+
   size = block_size_at(index)
 
   // If all blocks were of this size, the index would be in block `index >> shift`. The earlier ones
@@ -29,5 +31,92 @@ pub fn block_size_at(index: Size) -> Int { 1 << shift_at(index) }
 
 // Half the width of the index in bits, rounded up, but at least smallest_shift.
 fn shift_at(index: Size) -> Int {
+  claim smallest_shift <= result <= 29 and index < 1 << (2 * result)
+  claim result == smallest_shift or index >= 1 << (2 * result - 2)
+
   ((index | (smallest_size * smallest_size - 1)).bit_width() + 1) >> 1
+}
+
+// Blocks are filled one after another, with no gap and no overlap.
+pub proof fn next_index(index: Size, next: Size) {
+  require next == index + 1
+
+  spec here = locate(index)
+
+  claim locate(next)
+    == if here.offset + 1 < block_size_at(index) {
+      Position { block: here.block, offset: here.offset + 1 }
+    } else {
+      Position { block: here.block + 1, offset: 0 }
+    }
+
+  without_bits(index)
+  without_bits(next)
+  sizes_double(index, next)
+  later_index(index, next)
+  prove if block_size_at(next) > block_size_at(index) {
+    next == block_size_at(index) * block_size_at(index)
+      and block_size_at(next) == 2 * block_size_at(index)
+  } by {
+    cases shift_at(index)
+  }
+}
+
+// A later index is further along the same block, or else it's in a later block.
+pub proof fn later_index(index: Size, later: Size) {
+  require index <= later
+
+  spec here = locate(index)
+  spec offset = here.offset + later - index
+
+  claim if offset < block_size_at(index) {
+    locate(later).block == here.block
+      and locate(later).offset == offset
+      and block_size_at(later) == block_size_at(index)
+  } else {
+    locate(later).block > here.block
+  }
+
+  without_bits(index)
+  without_bits(later)
+  sizes_double(index, later)
+  prove if offset < block_size_at(index) {
+    later < block_size_at(index) * block_size_at(index)
+  } by {
+    cases shift_at(index)
+  }
+
+  prove if offset < block_size_at(index) { block_size_at(later) == block_size_at(index) } by {
+    cases shift_at(index)
+  }
+}
+
+// Both the size of a block and the number of blocks stay near the square root.
+pub proof fn near_square_root(index: Size) {
+  claim index.isqrt() < block_size_at(index) <= max(16, 2 * index.isqrt()) by {
+    cases shift_at(index)
+  }
+
+  claim 2 * locate(index).block <= 3 * index.isqrt() by { cases shift_at(index) }
+}
+
+// What locate works out, in ordinary arithmetic, and the range of block numbers that have each
+// size.
+proof fn without_bits(index: Size) {
+  spec size = block_size_at(index)
+  spec here = locate(index)
+
+  claim index == (here.block + 8 - size / 2) * size + here.offset by { cases shift_at(index) }
+  claim 2 * (here.block + 8) < 3 * size by { cases shift_at(index) }
+  claim size == 16 or 4 * (here.block + 8) >= 3 * size by { cases shift_at(index) }
+  claim size >= 16 and size % 16 == 0 by { cases shift_at(index) }
+}
+
+// A later block is the same size, or at least twice as large.
+proof fn sizes_double(index: Size, later: Size) {
+  require index <= later
+  claim block_size_at(later) == block_size_at(index)
+      or block_size_at(later) >= 2 * block_size_at(index) by {
+    cases shift_at(index)
+  }
 }
