@@ -29,6 +29,7 @@ pub unique type ChunkedVector<T: Owned> {
   blocks_allocated: Int = 1,
   blocks_released: Int = 0,
 }
+  claim @directory.is_on_schedule()
 
 // Totals since a vector was made. Subtract two readings to see what some calls cost. There's no
 // count of items copied, since none ever is.

@@ -32,8 +32,12 @@ pub type Directory<T: Owned> {
   pub readonly entries_moved: Int = 0,
   pub readonly entries_cleared: Int = 0,
 }
+  claim @entries.size <= @size <= @capacity and @capacity >= smallest_capacity
+  claim @previous.size <= @previous_capacity and (@entries.size == @size or @previous.size == @size)
 
 pub fn Directory.new() -> Directory<T> {
+  claim result.size == 0 and result.is_on_schedule()
+
   Directory { entries: list_with_room(smallest_capacity), capacity: smallest_capacity }
 }
 
@@ -44,6 +48,11 @@ pub fn Directory.block(self, number: Int) -> edit List<T> {
 
 // Adds a block, and takes one step.
 pub fn Directory.push(edit self, take block: List<T>) {
+  proved require @is_on_schedule()
+  claim @is_on_schedule() and @took_one_step(old self)
+  claim @size == old @size + 1 and @has_blocks_of(old self, old @size)
+  claim identical(@block(old @size), block)
+
   if @entries.size < @size { @previous.push(block) } else { @entries.push(block) }
   @size += 1
   @step()
@@ -53,6 +62,10 @@ pub fn Directory.push(edit self, take block: List<T>) {
 // Removes the last block, and takes one step.
 pub fn Directory.pop(edit self) -> List<T> {
   require @size > 0
+  proved require @is_on_schedule()
+  claim @is_on_schedule() and @took_one_step(old self)
+  claim @size == old @size - 1 and @has_blocks_of(old self, @size)
+  claim identical(result, (old self).block(@size))
 
   edit holder = if @entries.size < @size { @previous } else { @entries }
   block = holder.remove(@size - 1)
@@ -65,16 +78,24 @@ pub fn Directory.pop(edit self) -> List<T> {
 // Does a little of the rebuild, if there is one. The steps in push and pop are enough to finish in
 // time, and further ones give back the previous storage sooner.
 pub inline fn Directory.step(edit self) {
+  claim if (old self).is_on_schedule() { @is_on_schedule() }
+  claim @took_one_step(old self)
+  claim @size == old @size and @has_blocks_of(old self, @size)
+
   if @is_rebuilding() { @continue_rebuild() }
 }
 
 // The slots that are allocated and hold no block, including those of the previous storage.
-pub fn Directory.unused_slots(self) -> Int { @capacity + @previous_capacity - @size }
+pub fn Directory.unused_slots(self) -> Int {
+  claim if @is_on_schedule() { 0 < result <= 7 * @size + 8 }
+
+  @capacity + @previous_capacity - @size
+}
 
 fn Directory.is_rebuilding(self) -> Bool { @previous_capacity > 0 }
 
 fn Directory.begin_rebuild(edit self) {
-  require not @is_rebuilding()
+  proved require not @is_rebuilding()
 
   @previous_capacity = @capacity
   @capacity = max(2 * @size, smallest_capacity)
@@ -83,6 +104,13 @@ fn Directory.begin_rebuild(edit self) {
 }
 
 fn Directory.continue_rebuild(edit self) {
+  claim @size == old @size and @has_blocks_of(old self, @size)
+  claim @took_one_step(old self)
+  claim @work_left() == max((old self).work_left() - entries_per_step, 0)
+  claim @entries.size == min(old @entries.size + entries_per_step, @size)
+  claim @capacity == old @capacity
+  claim @previous_capacity == if @work_left() == 0 { 0 } else { old @previous_capacity }
+
   hint.no_inline()
   moves = min(entries_per_step, @size - @entries.size)
   for _ in 0..moves { @entries.push(@previous[@entries.size].take()) }
@@ -100,7 +128,49 @@ fn Directory.continue_rebuild(edit self) {
 
 // Allocates an empty list without writing to its slots.
 pub fn list_with_room<T>(capacity: Size) -> List<T> {
+  claim result.size == 0
+
   var list = List<T>()
   list.reserve_exact(capacity)
   list
+}
+
+// The claims above are written in terms of these definitions.
+
+// Whether the first `count` blocks are the same in both directories.
+pub spec fn Directory.has_blocks_of(self, before: Directory<T>, count: Int) -> Bool {
+  count <= @size
+    and count <= before.size
+    and every number in 0..count { identical(@block(number), before.block(number)) }
+}
+
+// Whether no more than one step's worth of entries has been moved or cleared.
+pub spec fn Directory.took_one_step(self, before: Directory<T>) -> Bool {
+  moved = @entries_moved - before.entries_moved
+  cleared = @entries_cleared - before.entries_cleared
+  moved >= 0 and cleared >= 0 and moved + cleared <= entries_per_step
+}
+
+// The entries that are still to be moved, and those that are still to be cleared.
+spec fn Directory.work_left(self) -> Int { @size - @entries.size + @previous.size }
+
+// No rebuild is overdue, and one that's under way will keep its deadlines whatever calls come next.
+pub spec fn Directory.is_on_schedule(self) -> Bool {
+  can_shrink = @capacity > smallest_capacity
+
+  // These count quarters of a push or a pop.
+  until_growing = 3 * @capacity - 4 * @size
+  until_shrinking = 4 * @size - @capacity
+
+  // A push adds an entry to move, which is then one to clear too.
+  moves_in_time = @size - @entries.size <= (entries_per_step - 1) * (@previous_capacity - @size)
+  ends_before_growing = 4 * @work_left() <= (entries_per_step - 2) * until_growing
+  ends_before_shrinking = 4 * @work_left() <= entries_per_step * until_shrinking
+
+  until_growing > 0
+    and ends_before_growing
+    and (not can_shrink or (until_shrinking > 0 and ends_before_shrinking))
+    and (@entries.size == @size or moves_in_time)
+    and (@previous_capacity > 0) == (@work_left() > 0)
+    and @capacity + @previous_capacity + @work_left() <= 8 * @size + 8
 }
