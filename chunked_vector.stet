@@ -31,6 +31,17 @@ pub unique type ChunkedVector<T: Owned> {
 }
   claim @directory.is_on_schedule()
 
+  // Each block is where the layout says, and none has outgrown the room that was reserved for it.
+  claim layout.locate(@tail_start).block == @directory.size
+    and layout.locate(@tail_start).offset == 0
+  claim @tail_end == @tail_start + layout.block_size_at(@tail_start)
+  claim @size == @tail_start + @tail.size and @size <= @tail_end
+  claim every index in 0..@tail_start { is_in_full_block(@directory, index) }
+
+  // There's at most one empty block, and the counters account for every block.
+  claim if @spare is some(block) { block.is_empty() and not @tail.is_empty() }
+  claim @blocks_allocated - @blocks_released == @directory.size + 1 + Int(@spare is not none)
+
 // Totals since a vector was made. Subtract two readings to see what some calls cost. There's no
 // count of items copied, since none ever is.
 pub data Work {
@@ -52,6 +63,8 @@ pub data Unused { item_slots: Int, directory_slots: Int }
 
 // Makes an empty vector, and allocates its first block and its directory.
 pub fn ChunkedVector.new() -> ChunkedVector<T> {
+  claim result.size == 0
+
   tail_end = layout.block_size_at(0)
   ChunkedVector { directory: Directory.new(), tail: list_with_room(tail_end), tail_end }
 }
@@ -101,6 +114,14 @@ pub Chunks<T> is Iterator {
 
 // Adds an item at the end.
 pub inline fn ChunkedVector.push(edit self, take item: T) {
+  claim @size == old @size + 1 and @has_items_of(old self, old @size)
+  claim identical(@at(old @size), item)
+  claim @directory.took_one_step(old @directory)
+
+  // A block is allocated only if there's no unused slot, and none is released.
+  claim @blocks_allocated == old @blocks_allocated + Int((old self).unused().item_slots == 0)
+  claim @blocks_released == old @blocks_released
+
   if @size == @tail_end { @enter_next_block() } else { @directory.step() }
   @tail.push(item)
   @size += 1
@@ -108,6 +129,16 @@ pub inline fn ChunkedVector.push(edit self, take item: T) {
 
 // Removes the last item and returns it, or returns none if the vector is empty.
 pub inline fn ChunkedVector.pop(edit self) -> ignorable T? {
+  claim (result is none) == (old @size == 0)
+  claim if result is some(item) { identical(item, (old self).at(@size)) }
+  claim @size == max(old @size - 1, 0) and @has_items_of(old self, @size)
+  claim @directory.took_one_step(old @directory)
+
+  // A block is released only if this call emptied one when another was empty already.
+  claim @blocks_allocated == old @blocks_allocated
+  claim @blocks_released
+    == old @blocks_released + Int(old @tail.size == 1 and old @spare is not none)
+
   if @size == 0 { return none }
   if @tail.is_empty() { @enter_previous_block() } else { @directory.step() }
   item = @tail.pop()
@@ -144,26 +175,82 @@ pub fn ChunkedVector.work(self) -> Work {
 }
 
 pub fn ChunkedVector.unused(self) -> Unused {
+  claim 0 <= result.item_slots <= max(32, 4 * @size.isqrt())
+  claim 0 <= result.directory_slots <= 11 * @size.isqrt() + 8
+
+  proof layout.near_square_root(@tail_start)
+  proof layout.near_square_root(@tail_end)
   spare_slots = if @spare is none { 0 } else { layout.block_size_at(@tail_end) }
   Unused { item_slots: @tail_end - @size + spare_slots, directory_slots: @directory.unused_slots() }
 }
 
 fn ChunkedVector.enter_next_block(edit self) {
+  proved require @size == @tail_end
+  claim @size == old @size and @has_items_of(old self, @size)
+  claim @tail.is_empty() and @directory.took_one_step(old @directory)
+  claim @blocks_allocated == old @blocks_allocated + Int(old @spare is none)
+  claim @blocks_released == old @blocks_released
+
   hint.no_inline()
-  next = @spare.take() else @allocate_block()
+  spec start = @tail_start
+  prove every index in start..@size {
+    layout.locate(index).block == @directory.size
+      and layout.locate(index).offset == index - start
+      and layout.block_size_at(index) == @tail.size
+  } by {
+    layout.later_index(start, index)
+  }
+
+  proof layout.next_index(@size - 1, @size)
+
+  block_size = layout.block_size_at(@size)
+  next = @spare.take() else {
+    @blocks_allocated += 1
+    list_with_room<T>(block_size)
+  }
+
   @directory.push(replace(edit @tail, next))
   @tail_start = @size
-  @tail_end = @size + layout.block_size_at(@size)
-}
-
-fn ChunkedVector.allocate_block(edit self) -> List<T> {
-  @blocks_allocated += 1
-  list_with_room(layout.block_size_at(@size))
+  @tail_end = @size + block_size
 }
 
 fn ChunkedVector.enter_previous_block(edit self) {
+  proved require @size > 0 and @tail.is_empty()
+  claim @size == old @size and @has_items_of(old self, @size)
+  claim @size == @tail_end and @directory.took_one_step(old @directory)
+  claim @blocks_allocated == old @blocks_allocated and @blocks_released == old @blocks_released
+
   hint.no_inline()
+  proof layout.next_index(@size - 1, @size)
+  spec start = @size - layout.block_size_at(@size - 1)
+  prove is_in_full_block(@directory, @size - 1)
+  proof layout.block_start(@size - 1, start)
+  prove every index in start..@size {
+    layout.locate(index).block == @directory.size - 1
+      and layout.locate(index).offset == index - start
+  } by {
+    layout.later_index(start, index)
+  }
+
+  prove every index in 0..start { layout.locate(index).block < @directory.size - 1 } by {
+    layout.later_index(index, start)
+  }
+
   @spare = replace(edit @tail, @directory.pop())
   @tail_end = @tail_start
   @tail_start -= @tail.size
+}
+
+// The claims above are written in terms of these definitions.
+
+// Whether both vectors have the same item at each of the first `count` indexes.
+pub spec fn ChunkedVector.has_items_of(self, before: ChunkedVector<T>, count: Int) -> Bool {
+  count <= @size
+    and count <= before.size
+    and every index in 0..count { identical(@at(index), before.at(index)) }
+}
+
+spec fn is_in_full_block<T: Owned>(directory: Directory<T>, index: Size) -> Bool {
+  number = layout.locate(index).block
+  number < directory.size and directory.block(number).size == layout.block_size_at(index)
 }

@@ -91,6 +91,18 @@ pub proof fn later_index(index: Size, later: Size) {
   }
 }
 
+// Going back by an index's offset leads to the start of its block.
+pub proof fn block_start(index: Size, start: Size) {
+  require start == index - locate(index).offset
+  claim locate(start).block == locate(index).block and locate(start).offset == 0
+  claim block_size_at(start) == block_size_at(index)
+
+  without_bits(index)
+  without_bits(start)
+  prove block_size_at(start) == block_size_at(index) by { cases shift_at(index) }
+  later_index(start, index)
+}
+
 // Both the size of a block and the number of blocks stay near the square root.
 pub proof fn near_square_root(index: Size) {
   claim index.isqrt() < block_size_at(index) <= max(16, 2 * index.isqrt()) by {
