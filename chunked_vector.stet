@@ -99,13 +99,27 @@ pub fn ChunkedVector.chunk_from(self, index: Int) -> edit [T] {
 }
 
 // Goes through the items in order, as one slice for each block. No slice is empty.
-pub fn ChunkedVector.chunks(self) -> Chunks<T> { Chunks { vector: self, index: 0 } }
+pub fn ChunkedVector.chunks(self) -> Chunks<T> {
+  claim result.index == 0 and identical(result.vector, self)
+
+  Chunks { vector: self, index: 0 }
+}
 
 pub type Chunks<T: Owned> { vector: read ChunkedVector<T>, index: Size }
+  claim @index <= @vector.size
 
 pub Chunks<T> is Iterator {
   fn next(edit self) -> [T]? {
+    // Each chunk carries on where the last one ended, and they stop only at the vector's end.
+    claim (result is none) == (old @index == @vector.size) and identical(@vector, old @vector)
+    claim if result is some(items) {
+      items.size > 0
+        and @index == old @index + items.size
+        and every offset, item in items { identical(item, @vector.at(old @index + offset)) }
+    }
+
     if @index == @vector.size { return none }
+    proof chunk_has_next_items(@vector, @index)
     chunk = @vector.chunk_from(@index)
     @index += chunk.size
     chunk
@@ -253,4 +267,22 @@ pub spec fn ChunkedVector.has_items_of(self, before: ChunkedVector<T>, count: In
 spec fn is_in_full_block<T: Owned>(directory: Directory<T>, index: Size) -> Bool {
   number = layout.locate(index).block
   number < directory.size and directory.block(number).size == layout.block_size_at(index)
+}
+
+proof fn chunk_has_next_items<T: Owned>(vector: ChunkedVector<T>, index: Size) {
+  require index < vector.size
+
+  spec chunk = vector.chunk_from(index)
+
+  claim chunk.size > 0 and index + chunk.size <= vector.size
+  claim every offset, item in chunk { identical(item, vector.at(index + offset)) }
+
+  if index < vector.tail_start {
+    prove is_in_full_block(vector.directory, index)
+    layout.later_index(index, vector.tail_start)
+    prove index + chunk.size <= vector.tail_start
+    prove every offset in 0..chunk.size { identical(chunk[offset], vector.at(index + offset)) } by {
+      layout.later_index(index, index + offset)
+    }
+  }
 }
