@@ -133,8 +133,13 @@ pub inline fn ChunkedVector.push(edit self, take item: T) {
   claim @directory.took_one_step(old @directory)
 
   // A block is allocated only if there's no unused slot, and none is released.
-  claim @blocks_allocated == old @blocks_allocated + Int((old self).unused().item_slots == 0)
+  claim @blocks_allocated == old @blocks_allocated + Int(old @size == (old self).slots())
   claim @blocks_released == old @blocks_released
+  claim if old @size < (old self).slots() {
+    @slots() == (old self).slots()
+  } else {
+    @slots() >= old @size + 16
+  }
 
   if @size == @tail_end { @enter_next_block() } else { @directory.step() }
   @tail.push(item)
@@ -152,6 +157,11 @@ pub inline fn ChunkedVector.pop(edit self) -> ignorable T? {
   claim @blocks_allocated == old @blocks_allocated
   claim @blocks_released
     == old @blocks_released + Int(old @tail.size == 1 and old @spare is not none)
+  claim if @blocks_released == old @blocks_released {
+    @slots() == (old self).slots()
+  } else {
+    @slots() >= @size + 16
+  }
 
   if @size == 0 { return none }
   if @tail.is_empty() { @enter_previous_block() } else { @directory.step() }
@@ -189,6 +199,7 @@ pub fn ChunkedVector.work(self) -> Work {
 }
 
 pub fn ChunkedVector.unused(self) -> Unused {
+  claim result.item_slots == @slots() - @size
   claim 0 <= result.item_slots <= max(32, 4 * @size.isqrt())
   claim 0 <= result.directory_slots <= 11 * @size.isqrt() + 8
 
@@ -203,6 +214,7 @@ fn ChunkedVector.enter_next_block(edit self) {
   claim @size == old @size and @has_items_of(old self, @size)
   claim @tail.is_empty() and @directory.took_one_step(old @directory)
   claim @blocks_allocated == old @blocks_allocated + Int(old @spare is none)
+  claim @slots() == @size + layout.block_size_at(@size)
   claim @blocks_released == old @blocks_released
 
   hint.no_inline()
@@ -233,6 +245,7 @@ fn ChunkedVector.enter_previous_block(edit self) {
   claim @size == old @size and @has_items_of(old self, @size)
   claim @size == @tail_end and @directory.took_one_step(old @directory)
   claim @blocks_allocated == old @blocks_allocated and @blocks_released == old @blocks_released
+  claim @slots() == (old self).slots()
 
   hint.no_inline()
   proof layout.next_index(@size - 1, @size)
@@ -262,6 +275,11 @@ pub spec fn ChunkedVector.has_items_of(self, before: ChunkedVector<T>, count: In
   count <= @size
     and count <= before.size
     and every index in 0..count { identical(@at(index), before.at(index)) }
+}
+
+// The number of items that fit in the blocks that a vector holds.
+pub spec fn ChunkedVector.slots(self) -> Int {
+  if @spare is none { @tail_end } else { @tail_end + layout.block_size_at(@tail_end) }
 }
 
 spec fn is_in_full_block<T: Owned>(directory: Directory<T>, index: Size) -> Bool {

@@ -1,0 +1,22 @@
+// This file is only here for its proofs. A law about several calls is a function that makes them.
+import ./chunked_vector { ChunkedVector }
+
+pub type Call = push | pop
+
+// However long a vector hovers within 16 items above some size, it allocates one block at most.
+pub fn hover(edit vector: ChunkedVector<Int>, low: Size, calls: [Call]) {
+  require low <= vector.size <= low + 16
+  claim vector.work().blocks_allocated <= (old vector).work().blocks_allocated + 1
+
+  spec allocated = vector.work().blocks_allocated
+  for call in calls {
+    invariant low <= vector.size <= low + 16
+    invariant vector.work().blocks_allocated == allocated
+      or (vector.work().blocks_allocated == allocated + 1 and vector.slots() >= low + 16)
+
+    match call {
+      :push => if vector.size < low + 16 { vector.push(0) }
+      :pop => if vector.size > low { vector.pop() }
+    }
+  }
+}
