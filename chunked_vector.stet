@@ -180,9 +180,13 @@ pub inline fn ChunkedVector.pop(edit self) -> ignorable T? {
 // Copies every item into a new vector, which has its own counters. It takes time in proportion to
 // the size.
 pub fn ChunkedVector.clone<T: Owned + Copy>(self) -> ChunkedVector<T> {
+  claim result.size == @size and result.has_items_of(self, @size)
+
   var other = ChunkedVector<T>.new()
-  for chunk in @chunks() {
-    for item in chunk { other.push(item) }
+  for index in 0..@size {
+    invariant other.size == index and other.has_items_of(self, index)
+
+    other.push(@at(index))
   }
 
   other
