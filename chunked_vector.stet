@@ -208,7 +208,6 @@ pub fn ChunkedVector.unused(self) -> Unused {
   claim 0 <= result.directory_slots <= 11 * @size.isqrt() + 8
 
   proof layout.near_square_root(@tail_start)
-  proof layout.near_square_root(@tail_end)
   spare_slots = if @spare is none { 0 } else { layout.block_size_at(@tail_end) }
   Unused { item_slots: @tail_end - @size + spare_slots, directory_slots: @directory.unused_slots() }
 }

@@ -57,8 +57,6 @@ pub proof fn next_index(index: Size, next: Size) {
   prove if block_size_at(next) > block_size_at(index) {
     next == block_size_at(index) * block_size_at(index)
       and block_size_at(next) == 2 * block_size_at(index)
-  } by {
-    cases shift_at(index)
   }
 }
 
@@ -80,15 +78,9 @@ pub proof fn later_index(index: Size, later: Size) {
   without_bits(index)
   without_bits(later)
   sizes_double(index, later)
-  prove if offset < block_size_at(index) {
-    later < block_size_at(index) * block_size_at(index)
-  } by {
-    cases shift_at(index)
-  }
+  prove if offset < block_size_at(index) { later < block_size_at(index) * block_size_at(index) }
 
-  prove if offset < block_size_at(index) { block_size_at(later) == block_size_at(index) } by {
-    cases shift_at(index)
-  }
+  prove if offset < block_size_at(index) { block_size_at(later) == block_size_at(index) }
 }
 
 // Going back by an index's offset leads to the start of its block.
@@ -99,7 +91,7 @@ pub proof fn block_start(index: Size, start: Size) {
 
   without_bits(index)
   without_bits(start)
-  prove block_size_at(start) == block_size_at(index) by { cases shift_at(index) }
+  prove block_size_at(start) == block_size_at(index)
   later_index(start, index)
 }
 
@@ -109,7 +101,7 @@ pub proof fn near_square_root(index: Size) {
     cases shift_at(index)
   }
 
-  claim 2 * locate(index).block <= 3 * index.isqrt() by { cases shift_at(index) }
+  claim 2 * locate(index).block <= 3 * index.isqrt()
 }
 
 // What locate works out, in ordinary arithmetic, and the range of block numbers that have each
@@ -118,17 +110,15 @@ proof fn without_bits(index: Size) {
   spec size = block_size_at(index)
   spec here = locate(index)
 
-  claim index == (here.block + 8 - size / 2) * size + here.offset by { cases shift_at(index) }
-  claim 2 * (here.block + 8) < 3 * size by { cases shift_at(index) }
-  claim size == 16 or 4 * (here.block + 8) >= 3 * size by { cases shift_at(index) }
-  claim size >= 16 and size % 16 == 0 by { cases shift_at(index) }
+  claim index == (here.block + 8 - size / 2) * size + here.offset
+  claim 2 * (here.block + 8) < 3 * size
+  claim size == 16 or 4 * (here.block + 8) >= 3 * size
+  claim size >= 16 and size % 16 == 0
 }
 
 // A later block is the same size, or at least twice as large.
 proof fn sizes_double(index: Size, later: Size) {
   require index <= later
   claim block_size_at(later) == block_size_at(index)
-      or block_size_at(later) >= 2 * block_size_at(index) by {
-    cases shift_at(index)
-  }
+    or block_size_at(later) >= 2 * block_size_at(index)
 }
