@@ -144,11 +144,11 @@ pub spec fn Directory.has_blocks_of(self, before: Directory<T>, count: Int) -> B
     and every number in 0..count { identical(@block(number), before.block(number)) }
 }
 
-// Whether no more than one step's worth of entries has been moved or cleared.
+// Whether at most 8 entries have been moved or cleared, which is the limit that users are promised.
 pub spec fn Directory.took_one_step(self, before: Directory<T>) -> Bool {
   moved = @entries_moved - before.entries_moved
   cleared = @entries_cleared - before.entries_cleared
-  moved >= 0 and cleared >= 0 and moved + cleared <= entries_per_step
+  moved >= 0 and cleared >= 0 and moved + cleared <= 8
 }
 
 // The entries that are still to be moved, and those that are still to be cleared.
