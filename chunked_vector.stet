@@ -221,16 +221,7 @@ fn ChunkedVector.enter_next_block(edit self) {
   claim @blocks_released == old @blocks_released
 
   hint.no_inline()
-  spec start = @tail_start
-  prove every index in start..@size {
-    layout.locate(index).block == @directory.size
-      and layout.locate(index).offset == index - start
-      and layout.block_size_at(index) == @tail.size
-  } by {
-    layout.later_index(start, index)
-  }
-
-  proof layout.next_index(@size - 1, @size)
+  proof layout.whole_block(@tail_start, @tail_end)
 
   block_size = layout.block_size_at(@size)
   next = @spare.take() else {
@@ -251,20 +242,10 @@ fn ChunkedVector.enter_previous_block(edit self) {
   claim @slots() == (old self).slots()
 
   hint.no_inline()
-  proof layout.next_index(@size - 1, @size)
   spec start = @size - layout.block_size_at(@size - 1)
+  proof layout.block_before(start, @size)
+  proof layout.whole_block(start, @size)
   prove is_in_full_block(@directory, @size - 1)
-  proof layout.block_start(@size - 1, start)
-  prove every index in start..@size {
-    layout.locate(index).block == @directory.size - 1
-      and layout.locate(index).offset == index - start
-  } by {
-    layout.later_index(start, index)
-  }
-
-  prove every index in 0..start { layout.locate(index).block < @directory.size - 1 } by {
-    layout.later_index(index, start)
-  }
 
   @spare = replace(edit @tail, @directory.pop())
   @tail_end = @tail_start

@@ -38,7 +38,7 @@ fn shift_at(index: Size) -> Int {
 }
 
 // Blocks are filled one after another, with no gap and no overlap.
-pub proof fn next_index(index: Size, next: Size) {
+proof fn next_index(index: Size, next: Size) {
   require next == index + 1
 
   spec here = locate(index)
@@ -83,16 +83,37 @@ pub proof fn later_index(index: Size, later: Size) {
   prove if offset < block_size_at(index) { block_size_at(later) == block_size_at(index) }
 }
 
-// Going back by an index's offset leads to the start of its block.
-pub proof fn block_start(index: Size, start: Size) {
-  require start == index - locate(index).offset
-  claim locate(start).block == locate(index).block and locate(start).offset == 0
-  claim block_size_at(start) == block_size_at(index)
+// A block holds exactly the indexes start..end, in order, and the next block starts at end.
+pub proof fn whole_block(start: Size, end: Size) {
+  require locate(start).offset == 0 and end == start + block_size_at(start)
 
-  without_bits(index)
+  spec block = locate(start).block
+
+  claim every index in 0..start { locate(index).block < block } by { later_index(index, start) }
+  claim every index in start..end {
+    locate(index).block == block
+      and locate(index).offset == index - start
+      and block_size_at(index) == end - start
+  } by {
+    later_index(start, index)
+  }
+
+  claim locate(end).block == block + 1 and locate(end).offset == 0
+
+  later_index(start, end - 1)
+  next_index(end - 1, end)
+}
+
+// Going back from the start of a block, by the size of the one before, leads to that one's start.
+pub proof fn block_before(start: Size, end: Size) {
+  require end > 0 and locate(end).offset == 0 and start == end - block_size_at(end - 1)
+  claim locate(start).offset == 0 and block_size_at(start) == end - start
+
+  next_index(end - 1, end)
+  without_bits(end - 1)
   without_bits(start)
-  prove block_size_at(start) == block_size_at(index)
-  later_index(start, index)
+  prove block_size_at(start) == block_size_at(end - 1) by { cases shift_at(end - 1) }
+  later_index(start, end - 1)
 }
 
 // Both the size of a block and the number of blocks stay near the square root.
