@@ -183,12 +183,7 @@ pub fn ChunkedVector.clone<T: Owned + Copy>(self) -> ChunkedVector<T> {
   claim result.size == @size and result.has_items_of(self, @size)
 
   var other = ChunkedVector<T>.new()
-  for index in 0..@size {
-    invariant other.size == index and other.has_items_of(self, index)
-
-    other.push(@at(index))
-  }
-
+  for index in 0..@size { other.push(@at(index)) }
   other
 }
 
