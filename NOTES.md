@@ -1,7 +1,7 @@
 # Notes
 
 ## Open questions
-- **May a push call the allocator?** The spec bounds copying, and speaks of allocating and releasing blocks, so a push at the start of a block asks for one. How long that takes is up to the allocator and the system. There's no `reserve`, since room set aside in advance would break the limit on spare space.
+- **May a push call the allocator?** The spec bounds copying, and speaks of allocating and releasing blocks, so a push at the start of a block asks for one. How long that takes, or releasing one, is up to the allocator and the system, and README.md has measurements. There's no `reserve`, since room set aside in advance would break the limit on spare space.
 - **Which of two empty blocks is released?** The spec doesn't say. It's the later one, since the next push needs the earlier.
 
 ## What must always hold
@@ -12,3 +12,10 @@
 5. An empty block is released only when a second one empties, so pushing and popping at a boundary doesn't keep allocating.
 6. Walking the chunks shows me every item once, in order.
 7. The counters tell me the truth about the work done and the slots unused.
+
+## Other rules
+- The first 256 items are in blocks of 16. After that, the size of a block doubles each time the index quadruples, so a chunk has at most 32 items up to index 1,023, and 64 up to 4,095.
+- An emptied vector keeps its first block.
+- The directory shrinks as well as grows. A rebuild only advances on a push or a pop, so a vector that's left alone partway through one keeps both directories, and counts both as unused slots.
+- A new vector's counters show its first block as allocated, and no rebuild. A clone's counters are those of a new vector that was pushed the same items.
+- `entries_moved` counts only a rebuild's moves, and not the one entry that's added or removed when a push or a pop crosses into another block.
