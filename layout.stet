@@ -78,7 +78,6 @@ pub proof fn later_index(index: Size, later: Size) {
   without_bits(index)
   without_bits(later)
   sizes_double(index, later)
-  prove if offset < block_size_at(index) { later < block_size_at(index) * block_size_at(index) }
 
   prove if offset < block_size_at(index) { block_size_at(later) == block_size_at(index) }
 }
@@ -100,7 +99,6 @@ pub proof fn whole_block(start: Size, end: Size) {
 
   claim locate(end).block == block + 1 and locate(end).offset == 0
 
-  later_index(start, end - 1)
   next_index(end - 1, end)
 }
 
@@ -112,8 +110,7 @@ pub proof fn block_before(start: Size, end: Size) {
   next_index(end - 1, end)
   without_bits(end - 1)
   without_bits(start)
-  prove block_size_at(start) == block_size_at(end - 1) by { cases shift_at(end - 1) }
-  later_index(start, end - 1)
+  prove block_size_at(start) == block_size_at(end - 1)
 }
 
 // Both the size of a block and the number of blocks stay near the square root.
