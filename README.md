@@ -59,7 +59,7 @@ These are from bench/main.stet, with 10 million Ints on one Linux x86-64 machine
 
 | | ChunkedVector | List |
 |-|-:|-:|
-| Push | 2 to 5 ns | 2 to 8 ns |
+| Push | 2 to 7 ns | 2 to 8 ns |
 | Pop | 3 ns | 0.7 ns |
 | Index, in order | 4 ns | 0.5 ns |
 | Index, at random | 29 ns | 11 ns |

@@ -5,7 +5,6 @@
 
 pub module
 
-import hint
 import ./directory { Directory, list_with_room }
 import ./layout
 
@@ -215,7 +214,6 @@ fn ChunkedVector.enter_next_block(edit self) {
   claim @slots() == @size + layout.block_size_at(@size)
   claim @blocks_released == old @blocks_released
 
-  hint.no_inline()
   proof layout.whole_block(@tail_start, @tail_end)
 
   block_size = layout.block_size_at(@size)
@@ -236,7 +234,6 @@ fn ChunkedVector.enter_previous_block(edit self) {
   claim @blocks_allocated == old @blocks_allocated and @blocks_released == old @blocks_released
   claim @slots() == (old self).slots()
 
-  hint.no_inline()
   spec start = @size - layout.block_size_at(@size - 1)
   proof layout.block_before(start, @size)
   proof layout.whole_block(start, @size)

@@ -10,8 +10,6 @@
 // When all have moved, the steps go on to clear the emptied entries, shown as dashes. Dropping them
 // all at once would visit each one, and that's a pause too.
 
-import hint
-
 // The most entries that one step moves or clears. A rebuild of n entries has 2n of those to do, and
 // each push adds two. It must be over within n / 2 pushes or pops, when the next one may be due.
 pub const entries_per_step = 8
@@ -111,7 +109,6 @@ fn Directory.continue_rebuild(edit self) {
   claim @capacity == old @capacity
   claim @previous_capacity == if @work_left() == 0 { 0 } else { old @previous_capacity }
 
-  hint.no_inline()
   moves = min(entries_per_step, @size - @entries.size)
   for _ in 0..moves { @entries.push(@previous[@entries.size].take()) }
   @entries_moved += moves
