@@ -24,6 +24,13 @@ test "at panics outside the vector" {
   expect tasks.isolated(() => counting_to(20).at(index)) fails tasks.StopReport(_)
 }
 
+test "at panics far outside the vector, and during a rebuild" {
+  sim.allow_panics(1)
+  size = each(0, 16, 225, 300)
+  index = each(Int.min_value(), -(1 << 32), -16, -1, size, size + 16, 1 << 56, Int.max_value())
+  expect tasks.isolated(() => counting_to(size).at(index)) fails tasks.StopReport(_)
+}
+
 test "an item can be changed in place" {
   var vector = counting_to(40)
   vector.at(3) += 100
