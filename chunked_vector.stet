@@ -13,14 +13,16 @@ import ./layout
 pub unique type ChunkedVector<T: Owned> {
   pub readonly size: Size = 0,
 
-  // The blocks before the tail, which are all full.
-  directory: Directory<T>,
+  limits: Limits,
 
   // The block that pushes and pops work on. It may be empty or full. It's kept out of the directory
   // so that most of those calls need no lookup. Its slots are for the indexes tail_start..tail_end.
   tail: List<T>,
   tail_start: Size = 0,
   tail_end: Size,
+
+  // The blocks before the tail, which are all full.
+  directory: Directory<T>,
 
   // The block after the tail, if it has been emptied and the tail hasn't.
   spare: List<T>? = none,
@@ -40,6 +42,13 @@ pub unique type ChunkedVector<T: Owned> {
   // There's at most one empty block, and the counters account for every block.
   claim if @spare is some(block) { block.is_empty() and not @tail.is_empty() }
   claim @blocks_allocated - @blocks_released == @directory.size + 1 + Int(@spare is not none)
+
+// A push below one size, or a pop above the other, has nothing to do but move its item. So a single
+// comparison rules out a change of block, a release and a rebuild.
+data Limits { push_below: Size, pop_above: Size }
+
+// During a rebuild, every call has a step of it to take.
+const limits_while_rebuilding = Limits { push_below: 0, pop_above: Size.largest() }
 
 // Totals since a vector was made. Subtract two readings to see what some calls cost. There's no
 // count of items copied, since none ever is.
@@ -65,7 +74,8 @@ pub fn ChunkedVector.new() -> ChunkedVector<T> {
   claim result.size == 0
 
   tail_end = layout.block_size_at(0)
-  ChunkedVector { directory: Directory.new(), tail: list_with_room(tail_end), tail_end }
+  limits = Limits { push_below: tail_end, pop_above: 0 }
+  ChunkedVector { limits, tail: list_with_room(tail_end), tail_end, directory: Directory.new() }
 }
 
 pub fn ChunkedVector.is_empty(self) -> Bool { @size == 0 }
@@ -127,53 +137,44 @@ pub Chunks<T> is Iterator {
 
 // Adds an item at the end.
 pub inline fn ChunkedVector.push(edit self, take item: T) {
-  claim @size == old @size + 1 and @has_items_of(old self, old @size)
-  claim identical(@at(old @size), item)
-  claim @directory.took_one_step(old @directory)
+  tested claim @size == old @size + 1 and @has_items_of(old self, old @size)
+  tested claim identical(@at(old @size), item)
+  tested claim @directory.took_one_step(old @directory)
 
   // A block is allocated only if there's no unused slot, and none is released.
-  claim @blocks_allocated == old @blocks_allocated + Int(old @size == (old self).slots())
-  claim @blocks_released == old @blocks_released
-  claim if old @size < (old self).slots() {
+  tested claim @blocks_allocated == old @blocks_allocated + Int(old @size == (old self).slots())
+  tested claim @blocks_released == old @blocks_released
+  tested claim if old @size < (old self).slots() {
     @slots() == (old self).slots()
   } else {
     @slots() >= old @size + 16
   }
 
-  if @size == @tail_end { @enter_next_block() } else { @directory.step() }
+  // With one store of the size, at the end, a caller's loop can keep it in a register.
+  new_size: Size = if @size < @limits.push_below { @size + 1 } else { @prepare_push() }
   @tail.push(item)
-  @size += 1
+  @size = new_size
 }
 
 // Removes the last item and returns it, or returns none if the vector is empty.
 pub inline fn ChunkedVector.pop(edit self) -> ignorable T? {
-  claim (result is none) == (old @size == 0)
-  claim if result is some(item) { identical(item, (old self).at(@size)) }
-  claim @size == max(old @size - 1, 0) and @has_items_of(old self, @size)
-  claim @directory.took_one_step(old @directory)
+  tested claim (result is none) == (old @size == 0)
+  tested claim if result is some(item) { identical(item, (old self).at(@size)) }
+  tested claim @size == max(old @size - 1, 0) and @has_items_of(old self, @size)
+  tested claim @directory.took_one_step(old @directory)
 
   // A block is released only if this call emptied one when another was empty already.
-  claim @blocks_allocated == old @blocks_allocated
-  claim @blocks_released
+  tested claim @blocks_allocated == old @blocks_allocated
+  tested claim @blocks_released
     == old @blocks_released + Int(old @tail.size == 1 and old @spare is not none)
-  claim if @blocks_released == old @blocks_released {
+  tested claim if @blocks_released == old @blocks_released {
     @slots() == (old self).slots()
   } else {
     @slots() >= @size + 16
   }
 
-  if @size == 0 { return none }
-  if @tail.is_empty() { @enter_previous_block() } else { @directory.step() }
-  item = @tail.pop()
-  @size -= 1
-
-  // One empty block is kept, or a caller at a boundary would allocate and release it over and over.
-  if @tail.is_empty() and @spare is not none {
-    @spare = none
-    @blocks_released += 1
-  }
-
-  item
+  @size = if @size > @limits.pop_above { @size - 1 } else { @prepare_pop() }
+  @tail.pop()
 }
 
 // Copies every item into a new vector, which has its own counters. It takes time in proportion to
@@ -206,42 +207,86 @@ pub fn ChunkedVector.unused(self) -> Unused {
   Unused { item_slots: @tail_end - @size + spare_slots, directory_slots: @directory.unused_slots() }
 }
 
-fn ChunkedVector.enter_next_block(edit self) {
-  proved require @size == @tail_end
-  claim @size == old @size and @has_items_of(old self, @size)
-  claim @tail.is_empty() and @directory.took_one_step(old @directory)
-  claim @blocks_allocated == old @blocks_allocated + Int(old @spare is none)
-  claim @slots() == @size + layout.block_size_at(@size)
-  claim @blocks_released == old @blocks_released
+// Does all of a push but adding its item to the tail, and returns what the size will be.
+//
+// This and prepare_pop are `simd` only because that keeps them from being inlined, which would
+// crowd the registers of every loop that pushes or pops.
+simd fn ChunkedVector.prepare_push(edit self) -> Size {
+  tested claim result == @size + 1 and @size == old @size and @has_items_of(old self, @size)
+  tested claim @size < @tail_end and @directory.took_one_step(old @directory)
+  tested claim @blocks_allocated == old @blocks_allocated + Int(@size == (old self).slots())
+  tested claim @slots() == max((old self).slots(), @tail_end)
+  tested claim @tail_end == old @tail_end or @tail_start == @size
+  tested claim @blocks_released == old @blocks_released
 
-  proof layout.whole_block(@tail_start, @tail_end)
+  if @size == @tail_end {
+    proof layout.whole_block(@tail_start, @tail_end)
 
-  block_size = layout.block_size_at(@size)
-  next = @spare.take() else {
-    @blocks_allocated += 1
-    list_with_room<T>(block_size)
+    block_size = layout.block_size_at(@size)
+    next = @spare.take() else {
+      @blocks_allocated += 1
+      list_with_room<T>(block_size)
+    }
+
+    @directory.push(replace(edit @tail, next))
+    @tail_start = @size
+    @tail_end = @size + block_size
+  } else {
+    @directory.step()
   }
 
-  @directory.push(replace(edit @tail, next))
-  @tail_start = @size
-  @tail_end = @size + block_size
+  @limits = limits_for(@directory, @tail_start, @tail_end, has_spare: @spare is not none)
+  @size + 1
 }
 
-fn ChunkedVector.enter_previous_block(edit self) {
-  proved require @size > 0 and @tail.is_empty()
-  claim @size == old @size and @has_items_of(old self, @size)
-  claim @size == @tail_end and @directory.took_one_step(old @directory)
-  claim @blocks_allocated == old @blocks_allocated and @blocks_released == old @blocks_released
-  claim @slots() == (old self).slots()
+// Does all of a pop but taking its item from the tail, and returns what the size will be.
+simd fn ChunkedVector.prepare_pop(edit self) -> Size {
+  tested claim result == max(@size - 1, 0) and @size == old @size and @has_items_of(old self, @size)
+  tested claim @size == 0 or @tail.size > Int(@spare is not none)
+  tested claim @directory.took_one_step(old @directory)
+    and @blocks_allocated == old @blocks_allocated
+  tested claim @blocks_released
+    == old @blocks_released + Int(old @tail.size == 1 and old @spare is not none)
+  tested claim if @blocks_released == old @blocks_released {
+    @slots() == (old self).slots()
+  } else {
+    @slots() >= result + 16
+  }
 
-  spec start = @size - layout.block_size_at(@size - 1)
-  proof layout.block_before(start, @size)
-  proof layout.whole_block(start, @size)
-  prove is_in_full_block(@directory, @size - 1)
+  if @size == 0 { return 0 }
+  if @tail.is_empty() {
+    spec start = @size - layout.block_size_at(@size - 1)
+    proof layout.block_before(start, @size)
+    proof layout.whole_block(start, @size)
+    prove is_in_full_block(@directory, @size - 1)
 
-  @spare = replace(edit @tail, @directory.pop())
-  @tail_end = @tail_start
-  @tail_start -= @tail.size
+    @spare = replace(edit @tail, @directory.pop())
+    @tail_end = @tail_start
+    @tail_start -= @tail.size
+  } else {
+    @directory.step()
+
+    // One empty block is kept, or a caller at a boundary would allocate and release it endlessly.
+    if @tail.size == 1 and @spare is not none {
+      @spare = none
+      @blocks_released += 1
+    }
+  }
+
+  @limits = limits_for(@directory, @tail_start, @tail_end, has_spare: @spare is not none)
+  @size - 1
+}
+
+fn limits_for<T: Owned>(
+  directory: Directory<T>,
+  start: Size,
+  end: Size,
+  has_spare: Bool,
+) -> Limits {
+  if directory.is_rebuilding() { return limits_while_rebuilding }
+
+  // If there's a spare block, the pop that empties the tail has to release it.
+  Limits { push_below: end, pop_above: start + Int(has_spare) }
 }
 
 // The claims above are written in terms of these definitions.

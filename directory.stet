@@ -90,7 +90,7 @@ pub fn Directory.unused_slots(self) -> Int {
   @capacity + @previous_capacity - @size
 }
 
-fn Directory.is_rebuilding(self) -> Bool { @previous_capacity > 0 }
+pub fn Directory.is_rebuilding(self) -> Bool { @previous_capacity > 0 }
 
 fn Directory.begin_rebuild(edit self) {
   proved require not @is_rebuilding()
