@@ -82,16 +82,25 @@ pub fn ChunkedVector.is_empty(self) -> Bool { @size == 0 }
 
 // Returns the item itself and not a copy, so `vector.at(i) += 1` changes it in place. It panics if
 // there's no item at that index.
-pub fn ChunkedVector.at(self, index: Int) -> edit T {
+pub inline fn ChunkedVector.at(self, index: Int) -> edit T {
+  // The directory's blocks are all full, so an index that leads to one needs no other test.
+  position = layout.locate_by_table(index)
+  if @directory.is_settled(position.block) {
+    return @directory.block(position.block)[position.offset]
+  }
+
+  @unsettled_block(index, position.block)[position.offset]
+}
+
+// Finds the block for an index that's in the tail, or whose entry a rebuild has yet to move.
+inline fn ChunkedVector.unsettled_block(self, index: Int, number: Int) -> edit List<T> {
   require 0 <= index < @size
 
-  if index >= @tail_start { return @tail[index - @tail_start] }
-  position = layout.locate(index)
-  @directory.block(position.block)[position.offset]
+  if index >= @tail_start { @tail } else { @directory.block(number) }
 }
 
 // Like `at`, but returns none if there's no item at that index.
-pub fn ChunkedVector.get(self, index: Int) -> edit T? {
+pub inline fn ChunkedVector.get(self, index: Int) -> edit T? {
   if 0 <= index < @size { @at(index) } else { none }
 }
 

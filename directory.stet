@@ -39,9 +39,12 @@ pub fn Directory.new() -> Directory<T> {
   Directory { entries: list_with_room(smallest_capacity), capacity: smallest_capacity }
 }
 
+// Whether a block's entry is in the current storage, as they all are outside a rebuild.
+pub inline fn Directory.is_settled(self, number: Int) -> Bool { number < @entries.size }
+
 // Outside a rebuild, the test is just the bounds check that any lookup has.
-pub fn Directory.block(self, number: Int) -> edit List<T> {
-  if 0 <= number < @entries.size { @entries[number] } else { @previous[number] }
+pub inline fn Directory.block(self, number: Int) -> edit List<T> {
+  if @is_settled(number) { @entries[number] } else { @previous[number] }
 }
 
 // Adds a block, and takes one step.

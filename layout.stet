@@ -37,6 +37,42 @@ fn shift_at(index: Size) -> Int {
   ((index | (smallest_size * smallest_size - 1)).bit_width() + 1) >> 1
 }
 
+// A faster locate, which looks up what depends only on the width of the index. It takes any Int, so
+// that a caller needn't test for a negative one. That gets a block far past any that can exist.
+pub inline fn locate_by_table(index: Int) -> Position {
+  tested claim result.block >= 0 and result.offset >= 0
+  tested claim if 0 <= index <= Size.largest() {
+    result == locate(index)
+  } else {
+    result.block >= locate(Size.largest()).block
+  }
+
+  bits = u64.wrap(index)
+  zeros = bits.leading_zeros()
+  shift = by_leading_zeros.shifts[zeros]
+  Position {
+    block: Int(bits >> shift) + by_leading_zeros.extra_blocks[zeros],
+    offset: index & ((1 << shift) - 1),
+  }
+}
+
+type Shift = Int where smallest_shift <= it <= 32
+
+data Tables { shifts: [Shift; 65], extra_blocks: [Size; 65] }
+
+const by_leading_zeros = make_tables()
+
+fn make_tables() -> Tables {
+  var tables = Tables { shifts: [smallest_shift; 65], extra_blocks: [0; 65] }
+  for zeros in 0..=64 {
+    shift = max((65 - zeros) / 2, smallest_shift)
+    tables.shifts[zeros] = shift
+    tables.extra_blocks[zeros] = ((1 << shift) - smallest_size) / 2
+  }
+
+  tables
+}
+
 // Blocks are filled one after another, with no gap and no overlap.
 proof fn next_index(index: Size, next: Size) {
   require next == index + 1
