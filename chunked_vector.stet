@@ -104,7 +104,9 @@ pub inline fn ChunkedVector.get(self, index: Int) -> edit T? {
   if 0 <= index < @size { @at(index) } else { none }
 }
 
-pub fn ChunkedVector.last(self) -> edit T? { @get(@size - 1) }
+pub inline fn ChunkedVector.last(self) -> edit T? {
+  if @tail.is_empty() { @get(@size - 1) } else { @tail.last() }
+}
 
 // Returns the items from an index to the end of its block, which can be read or changed in place.
 // There's at least one. It panics if there's no item at that index.
