@@ -38,10 +38,17 @@ pub unique type ChunkedVector<T: Owned> {
   claim @tail_end == @tail_start + layout.block_size_at(@tail_start)
   claim @size == @tail_start + @tail.size and @size <= @tail_end
   claim every index in 0..@tail_start { is_in_full_block(@directory, index) }
+  claim every index in @tail_start..@tail_end {
+    layout.locate(index).block == @directory.size
+      and layout.locate(index).offset == index - @tail_start
+  }
 
   // There's at most one empty block, and the counters account for every block.
   claim if @spare is some(block) { block.is_empty() and not @tail.is_empty() }
   claim @blocks_allocated - @blocks_released == @directory.size + 1 + Int(@spare is not none)
+
+  // The limits are never stale.
+  claim @limits == limits_for(@directory, @tail_start, @tail_end, has_spare: @spare is not none)
 
 // A push below one size, or a pop above the other, has nothing to do but move its item. So a single
 // comparison rules out a change of block, a release and a rebuild.
@@ -82,29 +89,28 @@ pub fn ChunkedVector.is_empty(self) -> Bool { @size == 0 }
 
 // Returns the item itself and not a copy, so `vector.at(i) += 1` changes it in place. It panics if
 // there's no item at that index.
-pub inline fn ChunkedVector.at(self, index: Int) -> edit T {
+pub fn ChunkedVector.at(self, index: Int) -> edit T {
   // The directory's blocks are all full, so an index that leads to one needs no other test.
   position = layout.locate_by_table(index)
-  if @directory.is_settled(position.block) {
-    return @directory.block(position.block)[position.offset]
+  if not @directory.is_settled(position.block) and @is_in_tail(index) {
+    return @tail[position.offset]
   }
 
-  @unsettled_block(index, position.block)[position.offset]
+  @directory.block(position.block)[position.offset]
 }
 
-// Finds the block for an index that's in the tail, or whose entry a rebuild has yet to move.
-inline fn ChunkedVector.unsettled_block(self, index: Int, number: Int) -> edit List<T> {
+inline fn ChunkedVector.is_in_tail(self, index: Int) -> Bool {
   require 0 <= index < @size
 
-  if index >= @tail_start { @tail } else { @directory.block(number) }
+  index >= @tail_start
 }
 
 // Like `at`, but returns none if there's no item at that index.
-pub inline fn ChunkedVector.get(self, index: Int) -> edit T? {
+pub fn ChunkedVector.get(self, index: Int) -> edit T? {
   if 0 <= index < @size { @at(index) } else { none }
 }
 
-pub inline fn ChunkedVector.last(self) -> edit T? {
+pub fn ChunkedVector.last(self) -> edit T? {
   if @tail.is_empty() { @get(@size - 1) } else { @tail.last() }
 }
 
@@ -148,14 +154,14 @@ pub Chunks<T> is Iterator {
 
 // Adds an item at the end.
 pub inline fn ChunkedVector.push(edit self, take item: T) {
-  tested claim @size == old @size + 1 and @has_items_of(old self, old @size)
-  tested claim identical(@at(old @size), item)
-  tested claim @directory.took_one_step(old @directory)
+  claim @size == old @size + 1 and @has_items_of(old self, old @size)
+  claim identical(@at(old @size), item)
+  claim @directory.took_one_step(old @directory)
 
   // A block is allocated only if there's no unused slot, and none is released.
-  tested claim @blocks_allocated == old @blocks_allocated + Int(old @size == (old self).slots())
-  tested claim @blocks_released == old @blocks_released
-  tested claim if old @size < (old self).slots() {
+  claim @blocks_allocated == old @blocks_allocated + Int(old @size == (old self).slots())
+  claim @blocks_released == old @blocks_released
+  claim if old @size < (old self).slots() {
     @slots() == (old self).slots()
   } else {
     @slots() >= old @size + 16
@@ -169,16 +175,16 @@ pub inline fn ChunkedVector.push(edit self, take item: T) {
 
 // Removes the last item and returns it, or returns none if the vector is empty.
 pub inline fn ChunkedVector.pop(edit self) -> ignorable T? {
-  tested claim (result is none) == (old @size == 0)
-  tested claim if result is some(item) { identical(item, (old self).at(@size)) }
-  tested claim @size == max(old @size - 1, 0) and @has_items_of(old self, @size)
-  tested claim @directory.took_one_step(old @directory)
+  claim (result is none) == (old @size == 0)
+  claim if result is some(item) { identical(item, (old self).at(@size)) }
+  claim @size == max(old @size - 1, 0) and @has_items_of(old self, @size)
+  claim @directory.took_one_step(old @directory)
 
   // A block is released only if this call emptied one when another was empty already.
-  tested claim @blocks_allocated == old @blocks_allocated
-  tested claim @blocks_released
+  claim @blocks_allocated == old @blocks_allocated
+  claim @blocks_released
     == old @blocks_released + Int(old @tail.size == 1 and old @spare is not none)
-  tested claim if @blocks_released == old @blocks_released {
+  claim if @blocks_released == old @blocks_released {
     @slots() == (old self).slots()
   } else {
     @slots() >= @size + 16
@@ -223,12 +229,12 @@ pub fn ChunkedVector.unused(self) -> Unused {
 // This and prepare_pop are `simd` only because that keeps them from being inlined, which would
 // crowd the registers of every loop that pushes or pops.
 simd fn ChunkedVector.prepare_push(edit self) -> Size {
-  tested claim result == @size + 1 and @size == old @size and @has_items_of(old self, @size)
-  tested claim @size < @tail_end and @directory.took_one_step(old @directory)
-  tested claim @blocks_allocated == old @blocks_allocated + Int(@size == (old self).slots())
-  tested claim @slots() == max((old self).slots(), @tail_end)
-  tested claim @tail_end == old @tail_end or @tail_start == @size
-  tested claim @blocks_released == old @blocks_released
+  claim result == @size + 1 and @size == old @size and @has_items_of(old self, @size)
+  claim @size < @tail_end and @directory.took_one_step(old @directory)
+  claim @blocks_allocated == old @blocks_allocated + Int(@size == (old self).slots())
+  claim @slots() == max((old self).slots(), @tail_end)
+  claim @tail_end == old @tail_end or @tail_start == @size
+  claim @blocks_released == old @blocks_released
 
   if @size == @tail_end {
     proof layout.whole_block(@tail_start, @tail_end)
@@ -242,6 +248,7 @@ simd fn ChunkedVector.prepare_push(edit self) -> Size {
     @directory.push(replace(edit @tail, next))
     @tail_start = @size
     @tail_end = @size + block_size
+    proof layout.whole_block(@tail_start, @tail_end)
   } else {
     @directory.step()
   }
@@ -252,13 +259,12 @@ simd fn ChunkedVector.prepare_push(edit self) -> Size {
 
 // Does all of a pop but taking its item from the tail, and returns what the size will be.
 simd fn ChunkedVector.prepare_pop(edit self) -> Size {
-  tested claim result == max(@size - 1, 0) and @size == old @size and @has_items_of(old self, @size)
-  tested claim @size == 0 or @tail.size > Int(@spare is not none)
-  tested claim @directory.took_one_step(old @directory)
-    and @blocks_allocated == old @blocks_allocated
-  tested claim @blocks_released
+  claim result == max(@size - 1, 0) and @size == old @size and @has_items_of(old self, @size)
+  claim @size == 0 or @tail.size > Int(@spare is not none)
+  claim @directory.took_one_step(old @directory) and @blocks_allocated == old @blocks_allocated
+  claim @blocks_released
     == old @blocks_released + Int(old @tail.size == 1 and old @spare is not none)
-  tested claim if @blocks_released == old @blocks_released {
+  claim if @blocks_released == old @blocks_released {
     @slots() == (old self).slots()
   } else {
     @slots() >= result + 16

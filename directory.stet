@@ -43,7 +43,7 @@ pub fn Directory.new() -> Directory<T> {
 pub inline fn Directory.is_settled(self, number: Int) -> Bool { number < @entries.size }
 
 // Outside a rebuild, the test is just the bounds check that any lookup has.
-pub inline fn Directory.block(self, number: Int) -> edit List<T> {
+pub fn Directory.block(self, number: Int) -> edit List<T> {
   if @is_settled(number) { @entries[number] } else { @previous[number] }
 }
 

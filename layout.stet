@@ -40,8 +40,8 @@ fn shift_at(index: Size) -> Int {
 // A faster locate, which looks up what depends only on the width of the index. It takes any Int, so
 // that a caller needn't test for a negative one. That gets a block far past any that can exist.
 pub inline fn locate_by_table(index: Int) -> Position {
-  tested claim result.block >= 0 and result.offset >= 0
-  tested claim if 0 <= index <= Size.largest() {
+  claim result.block >= 0 and result.offset >= 0
+  claim if 0 <= index <= Size.largest() {
     result == locate(index)
   } else {
     result.block >= locate(Size.largest()).block
