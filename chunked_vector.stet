@@ -334,9 +334,7 @@ proof fn chunk_has_next_items<T: Owned>(vector: ChunkedVector<T>, index: Size) {
   claim every offset, item in chunk { identical(item, vector.at(index + offset)) }
 
   if index < vector.tail_start {
-    prove is_in_full_block(vector.directory, index)
     layout.later_index(index, vector.tail_start)
-    prove index + chunk.size <= vector.tail_start
     prove every offset in 0..chunk.size { identical(chunk[offset], vector.at(index + offset)) } by {
       layout.later_index(index, index + offset)
     }
