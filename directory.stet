@@ -69,7 +69,7 @@ pub fn Directory.pop(edit self) -> List<T> {
   claim identical(result, (old self).block(@size))
 
   edit holder = if @entries.size < @size { @previous } else { @entries }
-  block = holder.swap_remove(@size - 1)
+  block = holder.pop() else never
   @size -= 1
   @step()
   if 4 * @size <= @capacity and @capacity > smallest_capacity { @begin_rebuild() }
