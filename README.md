@@ -39,6 +39,7 @@ Each call takes constant time, apart from `clone`, walking all the chunks, and d
 
 ## What's proved
 - A push adds its item at the end, a pop returns the last one, and neither changes any other item. A clone has the same items.
+- `at` never returns an item for an index that's outside the vector.
 - The chunks hold every item once, in order, and none is empty.
 - A push or a pop moves or clears at most 8 directory entries, as its counters count them. Whatever the order of calls, that's enough to finish each rebuild before the directory runs out of room.
 - An index always has the same block and offset, and no block or directory ever holds more than the capacity that's recorded for it.
@@ -50,21 +51,29 @@ The proofs are checked for the item types that this folder uses, such as Int. A 
 ## What's only tested
 - **That the counters match real memory, and that no block is reallocated.** A proof can't see a List's capacity. So test/heap.stet takes an optimized native build to 20 million items and back, and compares the heap with the counters after every call. A JavaScript build manages capacity in its own way, and isn't checked.
 - `get`, `last`, and edits made in place, by comparing the vector with a List.
+- That the items, chunks and counters are exactly those of the plain, untuned vector in tests/plain_vector.tests.
 - That calls don't panic, and that going back and forth doesn't keep rebuilding the directory.
 
 Indexes and arithmetic are also checked at run time.
 
 ## Speed, and the pauses that remain
-These are from bench/main.stet, with 10 million Ints on one Linux x86-64 machine.
+These are from bench/main.stet, with 10 million Ints on one shared Linux x86-64 machine, where times vary by a third between runs.
 
 | | ChunkedVector | List |
 |-|-:|-:|
-| Push | 2 to 7 ns | 2 to 8 ns |
-| Pop | 3 ns | 0.7 ns |
-| Index, in order | 4 ns | 0.5 ns |
-| Index, at random | 29 ns | 11 ns |
-| Walk, for each item | 0.6 ns | 0.5 ns |
+| Push | 3.3 ns | 2.5 ns |
+| Pop | 2.2 ns | 1.4 ns |
+| Index, in order | 2.7 ns | 0.8 ns |
+| Index, at random | 22 ns | 11 ns |
+| Walk, for each item | 0.9 ns | 0.8 ns |
 
-So use `chunks()` or `chunk_from` in a hot loop, and not `at`.
+So use `chunks()` or `chunk_from` in a hot loop, and not `at`. That matters more in a JavaScript build, where `at` takes over 100 ns.
 
-The package bounds its own work, but not the allocator's or the system's. A push or a pop may allocate or free one block and one directory. On that machine, the slowest push of a run usually took about 0.3 ms, mostly waiting for fresh pages, and in some runs a few ms. While emptying 800 MB, a few pops took up to 3 ms, as the allocator gave memory back. A List's slowest push was no worse there, so measure on your own target. If your deadline allows no allocation at all, use a fixed buffer.
+Two more benchmarks time whole programs. bench/recorder.stet records, plays, edits and erases 8 tracks of ten minutes, which are 922 MB of samples. bench/control.stet runs 10 million ticks on up to 100,000 records, which are 3.2 MB.
+
+| | Whole run | Peak memory | Slowest callback or tick, in a typical run |
+|-|-:|-:|-|
+| Recorder | 4 to 5 s | 931 MB | 1.2 ms while recording, and 2.1 ms while erasing |
+| Control loop | 0.6 to 0.8 s | 3.3 MB | 0.1 ms |
+
+The package bounds its own work, but not the allocator's or the system's. A push or a pop may allocate or free one block and one directory. Most of the recorder's callbacks take 1 or 2 µs. The slowest wait for the system to supply a fresh 2 MB page, or for the allocator to give back hundreds of megabytes at once, and in some runs they take over 3 ms. A List that grows waits for pages too, so measure on your own target. If your deadline allows no allocation at all, use a fixed buffer.

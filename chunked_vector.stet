@@ -99,6 +99,7 @@ pub fn ChunkedVector.at(self, index: Int) -> edit T {
   @directory.block(position.block)[position.offset]
 }
 
+// An index that's outside the vector leads to no settled block, so this is where `at` refuses it.
 inline fn ChunkedVector.is_in_tail(self, index: Int) -> Bool {
   require 0 <= index < @size
 
