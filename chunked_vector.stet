@@ -90,20 +90,15 @@ pub fn ChunkedVector.is_empty(self) -> Bool { @size == 0 }
 // Returns the item itself and not a copy, so `vector.at(i) += 1` changes it in place. It panics if
 // there's no item at that index.
 pub fn ChunkedVector.at(self, index: Int) -> edit T {
-  // The directory's blocks are all full, so an index that leads to one needs no other test.
+  // This has to be here and not in a helper, or a caller's mistake would be blamed on this file.
+  require 0 <= index < @size
+
   position = layout.locate_by_table(index)
-  if not @directory.is_settled(position.block) and @is_in_tail(index) {
+  if not @directory.is_settled(position.block) and index >= @tail_start {
     return @tail[position.offset]
   }
 
   @directory.block(position.block)[position.offset]
-}
-
-// An index that's outside the vector leads to no settled block, so this is where `at` refuses it.
-inline fn ChunkedVector.is_in_tail(self, index: Int) -> Bool {
-  require 0 <= index < @size
-
-  index >= @tail_start
 }
 
 // Like `at`, but returns none if there's no item at that index.

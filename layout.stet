@@ -37,17 +37,12 @@ fn shift_at(index: Size) -> Int {
   ((index | (smallest_size * smallest_size - 1)).bit_width() + 1) >> 1
 }
 
-// A faster locate, which looks up what depends only on the width of the index. It takes any Int, so
-// that a caller needn't test for a negative one. That gets a block far past any that can exist.
-pub inline fn locate_by_table(index: Int) -> Position {
+// A faster locate, which looks up what depends only on the width of the index.
+pub inline fn locate_by_table(index: Size) -> Position {
   claim result.block >= 0 and result.offset >= 0
-  claim if 0 <= index <= Size.largest() {
-    result == locate(index)
-  } else {
-    result.block >= locate(Size.largest()).block
-  }
+  claim result == locate(index)
 
-  bits = u64.wrap(index)
+  bits = u64(index)
   zeros = bits.leading_zeros()
   shift = by_leading_zeros.shifts[zeros]
   Position {

@@ -21,7 +21,7 @@ pub fn hover(edit vector: ChunkedVector<Int>, low: Size, calls: [Call]) {
   }
 }
 
-// `at` never returns for an index that's outside the vector, though it doesn't always test for one.
+// `at` never returns for an index that's outside the vector.
 pub fn is_zero_at(vector: ChunkedVector<Int>, index: Int) -> Bool {
   claim 0 <= index < vector.size
 

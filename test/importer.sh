@@ -1,0 +1,49 @@
+#!/bin/sh
+# Adds the package to a new project, and checks what its author is told.
+set -eu
+package=$(pwd)
+scratch=$(mktemp -d)
+trap 'rm -rf "$scratch"' EXIT
+cd "$scratch"
+
+# Runs a command, and keeps what it prints in the file `said`.
+succeeds() { "$@" > "$scratch/said" 2>&1 || stop "failed: $*"; }
+fails() { if "$@" > "$scratch/said" 2>&1; then stop "didn't fail: $*"; fi; }
+
+says() { grep -q -- "$1" "$scratch/said" || stop "expected: $1"; }
+never_says() { if grep -q -- "$1" "$scratch/said"; then stop "didn't expect: $1"; fi; }
+
+stop() {
+  echo "$1"
+  cat "$scratch/said"
+  exit 1
+}
+
+# Writes a program whose line 6 prints an expression.
+program_that_prints() {
+  cat > src/main.stet <<END
+import audio/chunked_vector { ChunkedVector }
+
+fn main() {
+  var samples = ChunkedVector<Int>.new()
+  for n in 0..1000 { samples.push(n) }
+  Console.print("{$1}")
+}
+END
+}
+
+succeeds stet new app tool empty
+cd app
+succeeds stet add "$package" audio/chunked_vector
+
+# A bad index is blamed on the caller's line: by check if it's certain, and otherwise by the panic.
+for method in at chunk_from; do
+  program_that_prints "samples.$method(samples.size)"
+  fails stet check
+  says "^src/main.stet:6:.* error: .*require.*samples.$method"
+  never_says "^deps/.* error: "
+
+  program_that_prints "samples.$method(1000 + Env.args().size)"
+  fails stet run
+  says "^stopped: Requires at src/main.stet:6$"
+done
