@@ -5,6 +5,9 @@
 
 pub module
 
+// The package never calls `panic`, so only a caller's bad index or a full counter can cause one.
+must only panic explicitly
+
 import ./directory { Directory, list_with_room }
 import ./layout
 
@@ -93,12 +96,7 @@ pub fn ChunkedVector.at(self, index: Int) -> edit T {
   // This has to be here and not in a helper, or a caller's mistake would be blamed on this file.
   require 0 <= index < @size
 
-  position = layout.locate_by_table(index)
-  if not @directory.is_settled(position.block) and index >= @tail_start {
-    return @tail[position.offset]
-  }
-
-  @directory.block(position.block)[position.offset]
+  @find(index) else @lost(index)
 }
 
 // Like `at`, but returns none if there's no item at that index.
@@ -115,9 +113,35 @@ pub fn ChunkedVector.last(self) -> edit T? {
 pub fn ChunkedVector.chunk_from(self, index: Int) -> edit [T] {
   require 0 <= index < @size
 
-  if index >= @tail_start { return @tail[index - @tail_start..] }
+  @find_chunk(index) else @lost(index)
+}
+
+// This and find_chunk look where the layout puts an index, and return none if nothing is there.
+fn ChunkedVector.find(self, index: Size) -> edit T? {
+  position = layout.locate_by_table(index)
+  if not @directory.is_settled(position.block) and index >= @tail_start {
+    return @tail.get(position.offset)
+  }
+
+  @directory.item(position.block, position.offset)
+}
+
+fn ChunkedVector.find_chunk(self, index: Size) -> edit [T]? {
   position = layout.locate(index)
-  @directory.block(position.block)[position.offset..]
+  edit block = if index >= @tail_start { @tail } else { try @directory.get(position.block) }
+  if position.offset < block.size { block[position.offset..] } else { none }
+}
+
+fn ChunkedVector.can_find(self, index: Size) -> Bool {
+  @find(index) is not none and @find_chunk(index) is not none
+}
+
+// No call gets here, since the type's claims contradict this `require`. That's proved once, in this
+// function. A guard in `at` or `chunk_from` would be copied to each call, and left unproved there.
+fn ChunkedVector.lost(self, index: Int) -> never {
+  require 0 <= index < @size and not @can_find(index)
+
+  never
 }
 
 // Goes through the items in order, as one slice for each block. No slice is empty.
@@ -140,9 +164,14 @@ pub Chunks<T> is Iterator {
         and every offset, item in items { identical(item, @vector.at(old @index + offset)) }
     }
 
+    // From this, an importer's `stet check` sees that a `for` ends. It doesn't read the type's
+    // claims, so it needs the test below, though that's proved never to fail.
+    claim result is none or old @index < @index <= @vector.size
+
     if @index == @vector.size { return none }
     proof chunk_has_next_items(@vector, @index)
     chunk = @vector.chunk_from(@index)
+    if not (0 < chunk.size <= @vector.size - @index) { never }
     @index += chunk.size
     chunk
   }
@@ -236,6 +265,7 @@ simd fn ChunkedVector.prepare_push(edit self) -> Size {
     proof layout.whole_block(@tail_start, @tail_end)
 
     block_size = layout.block_size_at(@size)
+    new_end = Size.of(@size + block_size) else out_of_memory()
     next = @spare.take() else {
       @blocks_allocated += 1
       list_with_room<T>(block_size)
@@ -243,7 +273,7 @@ simd fn ChunkedVector.prepare_push(edit self) -> Size {
 
     @directory.push(replace(edit @tail, next))
     @tail_start = @size
-    @tail_end = @size + block_size
+    @tail_end = new_end
     proof layout.whole_block(@tail_start, @tail_end)
   } else {
     @directory.step()
@@ -296,6 +326,8 @@ fn limits_for<T: Owned>(
   end: Size,
   has_spare: Bool,
 ) -> Limits {
+  proved require start < end
+
   if directory.is_rebuilding() { return limits_while_rebuilding }
 
   // If there's a spare block, the pop that empties the tail has to release it.
@@ -327,12 +359,22 @@ proof fn chunk_has_next_items<T: Owned>(vector: ChunkedVector<T>, index: Size) {
   spec chunk = vector.chunk_from(index)
 
   claim chunk.size > 0 and index + chunk.size <= vector.size
-  claim every offset, item in chunk { identical(item, vector.at(index + offset)) }
+  claim every offset in 0..chunk.size { identical(chunk[offset], vector.at(index + offset)) } by {
+    chunk_has_item(vector, index, offset)
+  }
+
+  if index < vector.tail_start { layout.later_index(index, vector.tail_start) }
+}
+
+proof fn chunk_has_item<T: Owned>(vector: ChunkedVector<T>, index: Size, offset: Size) {
+  require index < vector.size and offset < vector.chunk_from(index).size
+  require index + offset < vector.size
+  claim identical(vector.chunk_from(index)[offset], vector.at(index + offset))
 
   if index < vector.tail_start {
+    prove is_in_full_block(vector.directory, index)
     layout.later_index(index, vector.tail_start)
-    prove every offset in 0..chunk.size { identical(chunk[offset], vector.at(index + offset)) } by {
-      layout.later_index(index, index + offset)
-    }
+    layout.later_index(index, index + offset)
+    prove index + offset < vector.tail_start
   }
 }

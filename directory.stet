@@ -43,8 +43,14 @@ pub fn Directory.new() -> Directory<T> {
 pub inline fn Directory.is_settled(self, number: Int) -> Bool { number < @entries.size }
 
 // Outside a rebuild, the test is just the bounds check that any lookup has.
-pub fn Directory.block(self, number: Int) -> edit List<T> {
-  if @is_settled(number) { @entries[number] } else { @previous[number] }
+pub fn Directory.get(self, number: Int) -> edit List<T>? {
+  if @is_settled(number) { @entries.get(number) } else { @previous.get(number) }
+}
+
+// This is quicker than `get` and then an index, which would test twice where the entry is.
+pub fn Directory.item(self, number: Size, offset: Size) -> edit T? {
+  if @is_settled(number) { return @entries[number].get(offset) }
+  if number < @previous.size { @previous[number].get(offset) } else { none }
 }
 
 // Adds a block, and takes one step.
@@ -113,17 +119,27 @@ fn Directory.continue_rebuild(edit self) {
   claim @previous_capacity == if @work_left() == 0 { 0 } else { old @previous_capacity }
 
   moves = min(entries_per_step, @size - @entries.size)
-  for _ in 0..moves { @entries.push(@previous[@entries.size].take()) }
-  @entries_moved += moves
+  for _ in 0..moves { @move_entry() }
 
   clears = min(entries_per_step - moves, @previous.size)
-  @previous.truncate(@previous.size - clears)
-  @entries_cleared += clears
+  for _ in 0..clears {
+    _ = @previous.pop()
+    @entries_cleared += 1
+  }
 
   if @previous.is_empty() {
     @previous = []  // This frees the storage.
     @previous_capacity = 0
   }
+}
+
+// This is kept out of the loop above. An importer's `must terminate` checks each function that has
+// a loop again, and wouldn't prove this index there.
+fn Directory.move_entry(edit self) {
+  proved require @entries.size < @size
+
+  @entries.push(@previous[@entries.size].take())
+  @entries_moved += 1
 }
 
 // Allocates an empty list without writing to its slots.
@@ -136,6 +152,12 @@ pub fn list_with_room<T>(capacity: Size) -> List<T> {
 }
 
 // The claims above are written in terms of these definitions.
+
+pub spec fn Directory.block(self, number: Int) -> List<T> {
+  require 0 <= number < @size
+
+  if number < @entries.size { @entries[number] } else { @previous[number] }
+}
 
 // Whether the first `count` blocks are the same in both directories.
 pub spec fn Directory.has_blocks_of(self, before: Directory<T>, count: Int) -> Bool {

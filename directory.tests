@@ -22,7 +22,7 @@ fn Pair.call(edit self, call: Call) {
   // A shrink from n blocks holds 6n slots, and may last until only 3n / 4 blocks are left.
   expect @directory.unused_slots() <= 7 * @model.size + 8
   expect @directory.size == @model.size
-  for number, value in @model { expect @directory.block(number) == [value] }
+  for number, value in @model { expect @directory.get(number) == some([value]) }
 }
 
 test "a directory agrees with a plain list" (runs: List<(Call, u8)>) {

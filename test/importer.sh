@@ -47,3 +47,43 @@ for method in at chunk_from; do
   fails stet run
   says "^stopped: Requires at src/main.stet:6$"
 done
+
+# The README's example prints what it says, and nothing is reported of the package or of its loop.
+sed -n '/^```stet$/,/^```$/p' "$package/README.md" | grep -v '^```' > src/main.stet
+succeeds stet check -v
+never_says "audio.chunked_vector"
+never_says "may-not-terminate"
+succeeds stet run
+sed -n 's|.*Console.print.* // ||p' src/main.stet | diff - "$scratch/said"
+
+# A program that makes every call, on items of its own, can prove that it ends and doesn't panic.
+cat > src/main.stet <<'END'
+must only panic explicitly
+must terminate
+
+import audio/chunked_vector { ChunkedVector }
+
+data Note { title: Text, pitch: F64 }
+
+fn rename(edit notes: ChunkedVector<Note>, index: Int) {
+  if edit notes.get(index) is some(note) { note.title = "get" }
+  if edit notes.last() is some(note) { note.title = "last" }
+  if 0 <= index < notes.size { notes.at(index).title = "at" }
+  if 0 <= index < notes.size {
+    for edit note in notes.chunk_from(index) { note.pitch = 220.0 }
+  }
+}
+
+fn main() {
+  var notes = ChunkedVector<Note>.new()
+  for _ in 0..100 { notes.push(Note { title: "", pitch: 440.0 }) }
+  rename(edit notes, Env.args().size)
+  _ = notes.pop()
+  other = notes.clone()
+  for chunk in other.chunks() { Console.print("{chunk.size}") }
+  Console.print("{notes.is_empty()} {notes.work()} {notes.unused()}")
+}
+END
+succeeds stet prove
+succeeds stet check -v
+never_says "^deps/.*\(warning\|explicit panic\)"
