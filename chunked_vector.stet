@@ -230,6 +230,12 @@ pub fn ChunkedVector.clone<T: Owned + Copy>(self) -> ChunkedVector<T> {
 }
 
 pub fn ChunkedVector.work(self) -> Work {
+  // The claims on push and pop are about these counters, so they hold of what a caller reads too.
+  claim result.blocks_allocated == @blocks_allocated and result.blocks_released == @blocks_released
+  claim result.rebuilds == @directory.rebuilds
+  claim result.entries_moved == @directory.entries_moved
+  claim result.entries_cleared == @directory.entries_cleared
+
   Work {
     blocks_allocated: @blocks_allocated,
     blocks_released: @blocks_released,

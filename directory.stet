@@ -166,11 +166,38 @@ pub spec fn Directory.has_blocks_of(self, before: Directory<T>, count: Int) -> B
     and every number in 0..count { identical(@block(number), before.block(number)) }
 }
 
-// Whether at most 8 entries have been moved or cleared, which is the limit that users are promised.
+// Whether at most 8 entries have been moved or cleared, which is the limit that users are promised,
+// and the counters say how many.
 pub spec fn Directory.took_one_step(self, before: Directory<T>) -> Bool {
   moved = @entries_moved - before.entries_moved
   cleared = @entries_cleared - before.entries_cleared
-  moved >= 0 and cleared >= 0 and moved + cleared <= 8
+  moved >= 0 and cleared >= 0 and moved + cleared <= 8 and @counts_its_work(before)
+}
+
+// Whether the counters went up by just what happened to the lists. The current one gained an entry
+// for each move, and the previous one lost an entry for each clear. Storage was replaced only if a
+// rebuild was counted.
+spec fn Directory.counts_its_work(self, before: Directory<T>) -> Bool {
+  // The block that a push adds, or a pop removes, isn't a rebuild's work.
+  added = @size - before.size
+  added_to_previous = if before.entries.size < before.size { added } else { 0 }
+
+  moved = @entries_moved - before.entries_moved
+  cleared = @entries_cleared - before.entries_cleared
+  in_current = before.entries.size + moved + added - added_to_previous
+  in_previous = before.previous.size - cleared + added_to_previous
+
+  if @rebuilds == before.rebuilds {
+    @entries.size == in_current and @previous.size == in_previous and @capacity == before.capacity
+  } else {
+    // The storage that was current has become the previous, and the one before it had been emptied.
+    @rebuilds == before.rebuilds + 1
+      and @entries.size == 0
+      and @previous.size == in_current
+      and in_previous == 0
+      and @previous_capacity == before.capacity
+      and @capacity != before.capacity
+  }
 }
 
 // The entries that are still to be moved, and those that are still to be cleared.

@@ -1,7 +1,25 @@
 // This file is only here for its proofs. A law about several calls is a function that makes them.
-import ./chunked_vector { ChunkedVector }
+import ./chunked_vector { ChunkedVector, Work }
 
 pub type Call = push | pop
+
+// Whatever the size, a caller sees at most 8 entries handled by a call, and at most one block
+// allocated or released.
+pub fn make_call(edit vector: ChunkedVector<Int>, call: Call) {
+  spec before = (old vector).work()
+
+  claim 0 <= entries_handled(vector.work()) - entries_handled(before) <= 8
+  claim 0 <= blocks_handled(vector.work()) - blocks_handled(before) <= 1
+  claim 0 <= vector.work().rebuilds - before.rebuilds <= 1
+
+  match call {
+    :push => vector.push(0)
+    :pop => vector.pop()
+  }
+}
+
+spec fn entries_handled(work: Work) -> Int { work.entries_moved + work.entries_cleared }
+spec fn blocks_handled(work: Work) -> Int { work.blocks_allocated + work.blocks_released }
 
 // However long a vector hovers within 16 items above some size, it allocates one block at most.
 pub fn hover(edit vector: ChunkedVector<Int>, low: Size, calls: [Call]) {

@@ -1,0 +1,39 @@
+// Measures calls by the runtime's own count of steps, which owes nothing to the vector's counters.
+// It counts calls, loops and copies, so it sees work that leaves the lists as they were. It doesn't
+// count a List's reallocation, which test/heap.stet looks for.
+import chunked_vector { ChunkedVector }
+import runtime
+
+fn steps_so_far() -> Int {
+  runtime.read(:test_steps) else panic("a native test counts its steps")
+}
+
+fn steps_in(call: fn()) -> Int {
+  start = steps_so_far()
+  call()
+  steps_so_far() - start
+}
+
+data MostSteps { push: Int = 0, pop: Int = 0 }
+
+// Fills a vector and empties it, and returns the most steps that any one call took.
+fn most_steps(peak: Size) -> MostSteps {
+  var vector = ChunkedVector<Int>.new(), most = MostSteps {}
+  for n in 0..peak { most.push = max(most.push, steps_in(() => vector.push(n))) }
+  for _ in 0..peak {
+    most.pop = max(most.pop, steps_in(() => { vector.pop() }))
+  }
+
+  most
+}
+
+test "the count of steps sees a copy" {
+  list = List.filled(1000, 0)
+  var copies = List<List<Int>>()
+  expect steps_in(() => copies.push(copy list)) >= 1000 and copies.size == 1
+}
+
+// The shorter one is long enough for a push and a pop to cross a boundary during a rebuild.
+test "the slowest push and pop take as many steps in a long vector as in a short one" {
+  expect most_steps(300_000) == most_steps(5000)
+}
