@@ -359,7 +359,7 @@ spec fn is_in_full_block<T: Owned>(directory: Directory<T>, index: Size) -> Bool
   number < directory.size and directory.block(number).size == layout.block_size_at(index)
 }
 
-proof fn chunk_has_next_items<T: Owned>(vector: ChunkedVector<T>, index: Size) {
+internal proof fn chunk_has_next_items<T: Owned>(vector: ChunkedVector<T>, index: Size) {
   require index < vector.size
 
   spec chunk = vector.chunk_from(index)

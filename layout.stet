@@ -113,6 +113,13 @@ pub proof fn later_index(index: Size, later: Size) {
   prove if offset < block_size_at(index) { block_size_at(later) == block_size_at(index) }
 }
 
+// No other index has the same block and offset.
+pub proof fn has_its_own_slot(index: Size) {
+  claim every other: Size { other == index or locate(other) != locate(index) } by {
+    if other < index { later_index(other, index) } else { later_index(index, other) }
+  }
+}
+
 // A block holds exactly the indexes start..end, in order, and the next block starts at end.
 pub proof fn whole_block(start: Size, end: Size) {
   require locate(start).offset == 0 and end == start + block_size_at(start)

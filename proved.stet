@@ -1,5 +1,7 @@
 // This file is only here for its proofs. A law about several calls is a function that makes them.
-import ./chunked_vector { ChunkedVector, Work }
+// So is a law about `at`, `get`, `last` or `chunk_from`, since a place function can't have claims.
+import ./chunked_vector { ChunkedVector, Work, chunk_has_next_items }
+import ./layout
 
 pub type Call = push | pop
 
@@ -44,4 +46,79 @@ pub fn is_zero_at(vector: ChunkedVector<Int>, index: Int) -> Bool {
   claim 0 <= index < vector.size
 
   vector.at(index) == 0
+}
+
+pub fn read_by_get(vector: ChunkedVector<Int>, index: Int) -> Int? {
+  claim if 0 <= index < vector.size { result == vector.at(index) } else { result is none }
+
+  vector.get(index)
+}
+
+pub fn read_by_last(vector: ChunkedVector<Int>) -> Int? {
+  claim if vector.size > 0 { result == vector.at(vector.size - 1) } else { result is none }
+
+  vector.last()
+}
+
+// A chunk has the items from its index to the end of that block, or else to the end of the vector.
+pub fn read_by_chunk(vector: ChunkedVector<Int>, start: Size) -> [Int] {
+  require start < vector.size
+
+  spec left_in_block = layout.block_size_at(start) - layout.locate(start).offset
+
+  claim result.size == min(left_in_block, vector.size - start)
+  claim every offset, item in result { item == vector.at(start + offset) }
+
+  proof chunk_has_next_items(vector, start)
+  vector.chunk_from(start)
+}
+
+pub fn write_by_at(edit vector: ChunkedVector<Int>, index: Size, item: Int) {
+  require index < vector.size
+  claim changed_one_item(old vector, vector, index, item)
+
+  proof layout.has_its_own_slot(index)
+  vector.at(index) = item
+}
+
+pub fn write_by_get(edit vector: ChunkedVector<Int>, index: Size, item: Int) {
+  require index < vector.size
+  claim changed_one_item(old vector, vector, index, item)
+
+  proof layout.has_its_own_slot(index)
+  if edit vector.get(index) is some(place) { place = item }
+}
+
+pub fn write_by_last(edit vector: ChunkedVector<Int>, item: Int) {
+  require vector.size > 0
+  claim changed_one_item(old vector, vector, old vector.size - 1, item)
+
+  proof layout.has_its_own_slot(vector.size - 1)
+  if edit vector.last() is some(place) { place = item }
+}
+
+pub fn write_by_chunk(edit vector: ChunkedVector<Int>, start: Size, offset: Size, item: Int) {
+  require start < vector.size
+  proved require offset < vector.chunk_from(start).size
+  claim changed_one_item(old vector, vector, start + offset, item)
+
+  proof chunk_has_next_items(vector, start)
+  proof layout.later_index(start, start + offset)
+  proof layout.has_its_own_slot(start + offset)
+  vector.chunk_from(start)[offset] = item
+}
+
+// Whether one index has a new item, and all else that a caller can see is as it was.
+spec fn changed_one_item(
+  before: ChunkedVector<Int>,
+  after: ChunkedVector<Int>,
+  index: Int,
+  item: Int,
+) -> Bool {
+  0 <= index < before.size
+    and after.size == before.size
+    and after.at(index) == item
+    and (every other in 0..before.size { other == index or after.at(other) == before.at(other) })
+    and after.work() == before.work()
+    and after.unused() == before.unused()
 }
