@@ -354,6 +354,12 @@ pub spec fn ChunkedVector.slots(self) -> Int {
   if @spare is none { @tail_end } else { @tail_end + layout.block_size_at(@tail_end) }
 }
 
+// Whether no rebuild can begin while the size stays between `low` and `low + 16`.
+internal spec fn ChunkedVector.is_steady(self, low: Int) -> Bool {
+  (@tail_end >= low + 16 or not @directory.grows_on_push())
+    and (@tail_start <= low or not @directory.shrinks_on_pop())
+}
+
 spec fn is_in_full_block<T: Owned>(directory: Directory<T>, index: Size) -> Bool {
   number = layout.locate(index).block
   number < directory.size and directory.block(number).size == layout.block_size_at(index)

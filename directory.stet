@@ -59,6 +59,7 @@ pub fn Directory.push(edit self, take block: List<T>) {
   claim @is_on_schedule() and @took_one_step(old self)
   claim @size == old @size + 1 and @has_blocks_of(old self, old @size)
   claim identical(@block(old @size), block)
+  claim @rebuilds == old @rebuilds + Int((old self).grows_on_push()) and not @shrinks_on_pop()
 
   if @entries.size < @size { @previous.push(block) } else { @entries.push(block) }
   @size += 1
@@ -73,6 +74,7 @@ pub fn Directory.pop(edit self) -> List<T> {
   claim @is_on_schedule() and @took_one_step(old self)
   claim @size == old @size - 1 and @has_blocks_of(old self, @size)
   claim identical(result, (old self).block(@size))
+  claim @rebuilds == old @rebuilds + Int((old self).shrinks_on_pop()) and not @grows_on_push()
 
   edit holder = if @entries.size < @size { @previous } else { @entries }
   block = holder.pop() else never
@@ -86,7 +88,7 @@ pub fn Directory.pop(edit self) -> List<T> {
 // time, and further ones give back the previous storage sooner.
 pub inline fn Directory.step(edit self) {
   claim if (old self).is_on_schedule() { @is_on_schedule() }
-  claim @took_one_step(old self)
+  claim @took_one_step(old self) and @rebuilds == old @rebuilds
   claim @size == old @size and @has_blocks_of(old self, @size)
 
   if @is_rebuilding() { @continue_rebuild() }
@@ -198,6 +200,13 @@ spec fn Directory.counts_its_work(self, before: Directory<T>) -> Bool {
       and @previous_capacity == before.capacity
       and @capacity != before.capacity
   }
+}
+
+// Whether the next push would begin a rebuild, and whether the next pop would.
+pub spec fn Directory.grows_on_push(self) -> Bool { 4 * (@size + 1) >= 3 * @capacity }
+
+pub spec fn Directory.shrinks_on_pop(self) -> Bool {
+  4 * (@size - 1) <= @capacity and @capacity > smallest_capacity
 }
 
 // The entries that are still to be moved, and those that are still to be cleared.

@@ -23,16 +23,21 @@ pub fn make_call(edit vector: ChunkedVector<Int>, call: Call) {
 spec fn entries_handled(work: Work) -> Int { work.entries_moved + work.entries_cleared }
 spec fn blocks_handled(work: Work) -> Int { work.blocks_allocated + work.blocks_released }
 
-// However long a vector hovers within 16 items above some size, it allocates one block at most.
+// However long a vector hovers within 16 items above some size, it allocates one block at most, and
+// begins one rebuild at most.
 pub fn hover(edit vector: ChunkedVector<Int>, low: Size, calls: [Call]) {
   require low <= vector.size <= low + 16
   claim vector.work().blocks_allocated <= (old vector).work().blocks_allocated + 1
+  claim vector.work().rebuilds <= (old vector).work().rebuilds + 1
 
   spec allocated = vector.work().blocks_allocated
+  spec rebuilds = vector.work().rebuilds
   for call in calls {
     invariant low <= vector.size <= low + 16
     invariant vector.work().blocks_allocated == allocated
       or (vector.work().blocks_allocated == allocated + 1 and vector.slots() >= low + 16)
+    invariant vector.work().rebuilds == rebuilds
+      or (vector.work().rebuilds == rebuilds + 1 and vector.is_steady(low))
 
     match call {
       :push => if vector.size < low + 16 { vector.push(0) }
