@@ -371,22 +371,58 @@ internal proof fn chunk_has_next_items<T: Owned>(vector: ChunkedVector<T>, index
   spec chunk = vector.chunk_from(index)
 
   claim chunk.size > 0 and index + chunk.size <= vector.size
-  claim every offset in 0..chunk.size { identical(chunk[offset], vector.at(index + offset)) } by {
-    chunk_has_item(vector, index, offset)
-  }
+  claim every offset, item in chunk { identical(item, vector.at(index + offset)) }
 
-  if index < vector.tail_start { layout.later_index(index, vector.tail_start) }
+  chunk_is_stored(vector, index)
+  prove every offset in 0..chunk.size { identical(chunk[offset], vector.at(index + offset)) } by {
+    item_is_stored(vector, index + offset)
+  }
 }
 
-proof fn chunk_has_item<T: Owned>(vector: ChunkedVector<T>, index: Size, offset: Size) {
-  require index < vector.size and offset < vector.chunk_from(index).size
-  require index + offset < vector.size
-  claim identical(vector.chunk_from(index)[offset], vector.at(index + offset))
+// The block that holds an index.
+spec fn ChunkedVector.block_of(self, index: Size) -> List<T> {
+  require index < @size
 
-  if index < vector.tail_start {
-    prove is_in_full_block(vector.directory, index)
-    layout.later_index(index, vector.tail_start)
+  if index >= @tail_start { @tail } else { @directory.block(layout.locate(index).block) }
+}
+
+spec fn ChunkedVector.stored(self, index: Size) -> T {
+  opaque
+
+  require index < @size
+
+  @block_of(index)[layout.locate(index).offset]
+}
+
+proof fn item_is_stored<T: Owned>(vector: ChunkedVector<T>, index: Size) {
+  require index < vector.size
+  claim identical(vector.at(index), vector.stored(index))
+}
+
+proof fn chunk_is_stored<T: Owned>(vector: ChunkedVector<T>, index: Size) {
+  require index < vector.size
+
+  spec chunk = vector.chunk_from(index)
+
+  claim chunk.size > 0 and index + chunk.size <= vector.size
+  claim every offset in 0..chunk.size { identical(chunk[offset], vector.stored(index + offset)) }
+
+  prove identical(chunk, vector.block_of(index)[layout.locate(index).offset..])
+  rest_of_block(vector, index)
+}
+
+proof fn rest_of_block<T: Owned>(vector: ChunkedVector<T>, index: Size) {
+  require index < vector.size
+
+  spec rest = vector.block_of(index)[layout.locate(index).offset..]
+
+  claim rest.size > 0 and index + rest.size <= vector.size
+  claim every offset in 0..rest.size { identical(rest[offset], vector.stored(index + offset)) }
+
+  if index < vector.tail_start { layout.later_index(index, vector.tail_start) }
+  prove rest.size > 0 and index + rest.size <= vector.size
+  prove every offset in 0..rest.size { identical(rest[offset], vector.stored(index + offset)) } by {
     layout.later_index(index, index + offset)
-    prove index + offset < vector.tail_start
+    unfold vector.stored(index + offset)
   }
 }

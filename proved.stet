@@ -113,6 +113,23 @@ pub fn write_by_chunk(edit vector: ChunkedVector<Int>, start: Size, offset: Size
   vector.chunk_from(start)[offset] = item
 }
 
+// Reading never touches the heap. So no read makes a hidden copy of a block, even of items that own
+// memory, which would be a pause in a callback.
+pub fn read_every_way(vector: ChunkedVector<Text>, index: Int) -> Int {
+  claim never allocates
+  claim never frees
+  claim never panics
+  claim terminates
+
+  var total = vector.work().rebuilds +% vector.unused().item_slots
+  if 0 <= index < vector.size { total +%= vector.at(index).size }
+  if 0 <= index < vector.size { total +%= vector.chunk_from(index).size }
+  if vector.get(index) is some(item) { total +%= item.size }
+  if vector.last() is some(item) { total +%= item.size }
+  for chunk in vector.chunks() { total +%= chunk.size }
+  total
+}
+
 // Whether one index has a new item, and all else that a caller can see is as it was.
 spec fn changed_one_item(
   before: ChunkedVector<Int>,
