@@ -88,7 +88,11 @@ pub fn ChunkedVector.new() -> ChunkedVector<T> {
   ChunkedVector { limits, tail: list_with_room(tail_end), tail_end, directory: Directory.new() }
 }
 
-pub fn ChunkedVector.is_empty(self) -> Bool { @size == 0 }
+pub fn ChunkedVector.is_empty(self) -> Bool {
+  claim result == (@get(0) is none)
+
+  @size == 0
+}
 
 // Returns the item itself and not a copy, so `vector.at(i) += 1` changes it in place. It panics if
 // there's no item at that index.

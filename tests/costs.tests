@@ -94,6 +94,17 @@ test "an empty block is released when the one before it empties, and not sooner"
   expect pair.vector.work().blocks_released == 1 and pair.vector.unused().item_slots == 16
 }
 
+test "a clone's counters are those of a new vector that was pushed the same items" {
+  size = each(0, 16, 97, 225, 1000)
+  var used = Pair {}, fresh = Pair {}
+  used.resize(3000)
+  used.resize(size)
+  fresh.resize(size)
+
+  other = used.vector.clone()
+  expect other.work() == fresh.vector.work() and other.unused() == fresh.vector.unused()
+}
+
 test "going back and forth stops allocating after the first time, at any size" {
   swing = each(1, 2, 16)
   is_growing = each(true, false)
