@@ -369,6 +369,8 @@ spec fn is_in_full_block<T: Owned>(directory: Directory<T>, index: Size) -> Bool
   number < directory.size and directory.block(number).size == layout.block_size_at(index)
 }
 
+// A chunk and `at` agree because each gives what's stored. Comparing them directly is a long
+// search, which fails for some types of item.
 internal proof fn chunk_has_next_items<T: Owned>(vector: ChunkedVector<T>, index: Size) {
   require index < vector.size
 
@@ -411,7 +413,6 @@ proof fn chunk_is_stored<T: Owned>(vector: ChunkedVector<T>, index: Size) {
   claim chunk.size > 0 and index + chunk.size <= vector.size
   claim every offset in 0..chunk.size { identical(chunk[offset], vector.stored(index + offset)) }
 
-  prove identical(chunk, vector.block_of(index)[layout.locate(index).offset..])
   rest_of_block(vector, index)
 }
 
@@ -424,9 +425,7 @@ proof fn rest_of_block<T: Owned>(vector: ChunkedVector<T>, index: Size) {
   claim every offset in 0..rest.size { identical(rest[offset], vector.stored(index + offset)) }
 
   if index < vector.tail_start { layout.later_index(index, vector.tail_start) }
-  prove rest.size > 0 and index + rest.size <= vector.size
   prove every offset in 0..rest.size { identical(rest[offset], vector.stored(index + offset)) } by {
     layout.later_index(index, index + offset)
-    unfold vector.stored(index + offset)
   }
 }
