@@ -5,9 +5,6 @@
 
 pub module
 
-// The package never calls `panic`, so only a caller's bad index or a full counter can cause one.
-must only panic explicitly
-
 import ./directory { Directory, list_with_room }
 import ./layout
 
@@ -100,7 +97,7 @@ pub fn ChunkedVector.at(self, index: Int) -> edit T {
   // This has to be here and not in a helper, or a caller's mistake would be blamed on this file.
   require 0 <= index < @size
 
-  @find(index) else @lost(index)
+  @find(index) else lost()
 }
 
 // Like `at`, but returns none if there's no item at that index.
@@ -117,7 +114,7 @@ pub fn ChunkedVector.last(self) -> edit T? {
 pub fn ChunkedVector.chunk_from(self, index: Int) -> edit [T] {
   require 0 <= index < @size
 
-  @find_chunk(index) else @lost(index)
+  @find_chunk(index) else lost()
 }
 
 // This and find_chunk look where the layout puts an index, and return none if nothing is there.
@@ -136,17 +133,9 @@ fn ChunkedVector.find_chunk(self, index: Size) -> edit [T]? {
   if position.offset < block.size { block[position.offset..] } else { none }
 }
 
-fn ChunkedVector.can_find(self, index: Size) -> Bool {
-  @find(index) is not none and @find_chunk(index) is not none
-}
-
-// No call gets here, since the type's claims contradict this `require`. That's proved once, in this
-// function. A guard in `at` or `chunk_from` would be copied to each call, and left unproved there.
-fn ChunkedVector.lost(self, index: Int) -> never {
-  require 0 <= index < @size and not @can_find(index)
-
-  never
-}
+// proved.stet shows that no call gets here. A plain index in `at` or `chunk_from` would do the same
+// job, but its guard would be copied to each call, and reported to importers as unproved.
+fn lost() -> never { panic("an item isn't where the layout says") }
 
 // Goes through the items in order, as one slice for each block. No slice is empty.
 pub fn ChunkedVector.chunks(self) -> Chunks<T> {

@@ -136,7 +136,7 @@ fn Directory.continue_rebuild(edit self) {
 }
 
 // This is kept out of the loop above. An importer's `must terminate` checks each function that has
-// a loop again, and wouldn't prove this index there.
+// a loop again, and would report this index as unproved.
 fn Directory.move_entry(edit self) {
   proved require @entries.size < @size
 

@@ -1,5 +1,10 @@
 // This file is only here for its proofs. A law about several calls is a function that makes them.
 // So is a law about `at`, `get`, `last` or `chunk_from`, since a place function can't have claims.
+
+// This proves every guard in the package, apart from a counter's. It mustn't move to
+// chunked_vector.stet, where an importer's release would have to prove them again, and couldn't.
+must only panic explicitly
+
 import ./chunked_vector { ChunkedVector, Work, chunk_has_next_items }
 import ./layout
 
@@ -46,20 +51,15 @@ pub fn hover(edit vector: ChunkedVector<Int>, low: Size, calls: [Call]) {
   }
 }
 
-// `at` never returns for an index that's outside the vector.
-pub fn is_zero_at(vector: ChunkedVector<Int>, index: Int) -> Bool {
-  claim 0 <= index < vector.size
-
-  vector.at(index) == 0
-}
-
 pub fn read_by_get(vector: ChunkedVector<Int>, index: Int) -> Int? {
+  claim never panics
   claim if 0 <= index < vector.size { result == vector.at(index) } else { result is none }
 
   vector.get(index)
 }
 
 pub fn read_by_last(vector: ChunkedVector<Int>) -> Int? {
+  claim never panics
   claim if vector.size > 0 { result == vector.at(vector.size - 1) } else { result is none }
 
   vector.last()
@@ -71,6 +71,7 @@ pub fn read_by_chunk(vector: ChunkedVector<Int>, start: Size) -> [Int] {
 
   spec left_in_block = layout.block_size_at(start) - layout.locate(start).offset
 
+  claim never panics
   claim result.size == min(left_in_block, vector.size - start)
   claim every offset, item in result { item == vector.at(start + offset) }
 
@@ -80,6 +81,7 @@ pub fn read_by_chunk(vector: ChunkedVector<Int>, start: Size) -> [Int] {
 
 pub fn write_by_at(edit vector: ChunkedVector<Int>, index: Size, item: Int) {
   require index < vector.size
+  claim never panics
   claim changed_one_item(old vector, vector, index, item)
 
   proof layout.has_its_own_slot(index)
@@ -88,6 +90,7 @@ pub fn write_by_at(edit vector: ChunkedVector<Int>, index: Size, item: Int) {
 
 pub fn write_by_get(edit vector: ChunkedVector<Int>, index: Size, item: Int) {
   require index < vector.size
+  claim never panics
   claim changed_one_item(old vector, vector, index, item)
 
   proof layout.has_its_own_slot(index)
@@ -96,6 +99,7 @@ pub fn write_by_get(edit vector: ChunkedVector<Int>, index: Size, item: Int) {
 
 pub fn write_by_last(edit vector: ChunkedVector<Int>, item: Int) {
   require vector.size > 0
+  claim never panics
   claim changed_one_item(old vector, vector, old vector.size - 1, item)
 
   proof layout.has_its_own_slot(vector.size - 1)
@@ -105,6 +109,7 @@ pub fn write_by_last(edit vector: ChunkedVector<Int>, item: Int) {
 pub fn write_by_chunk(edit vector: ChunkedVector<Int>, start: Size, offset: Size, item: Int) {
   require start < vector.size
   proved require offset < vector.chunk_from(start).size
+  claim never panics
   claim changed_one_item(old vector, vector, start + offset, item)
 
   proof chunk_has_next_items(vector, start)

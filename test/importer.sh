@@ -36,6 +36,9 @@ succeeds stet new app tool empty
 cd app
 succeeds stet add "$package" audio/chunked_vector
 
+# That call is in `lost`, which is proved unreachable. Another would need a proof of its own.
+says 'has 1 call of `panic`'
+
 # A bad index is blamed on the caller's line: by check if it's certain, and otherwise by the panic.
 for method in at chunk_from; do
   program_that_prints "samples.$method(samples.size)"
@@ -55,8 +58,9 @@ never_says "audio.chunked_vector"
 never_says "may-not-terminate"
 succeeds stet run
 sed -n 's|.*Console.print.* // ||p' src/main.stet | diff - "$scratch/said"
+succeeds stet release
 
-# A program that makes every call, on items of its own, can prove that it ends and doesn't panic.
+# A program that makes every call, on items of its own, can be released under both `must` lines.
 cat > src/main.stet <<'END'
 must only panic explicitly
 must terminate
@@ -84,6 +88,6 @@ fn main() {
   Console.print("{notes.is_empty()} {notes.work()} {notes.unused()}")
 }
 END
-succeeds stet prove
+succeeds stet release
 succeeds stet check -v
 never_says "^deps/.*\(warning\|explicit panic\)"
