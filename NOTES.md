@@ -6,13 +6,14 @@
 - **Which of two empty blocks is released?** The spec doesn't say. It's the later one, since the next push needs the earlier.
 
 ## What must always hold
-1. I get back what I put in: every item is at the position where I pushed it, and pops come in reverse order.
+1. I get back what I put in: every item is at the position where I pushed it, and pops come in reverse order. Editing one item changes no other.
 2. No push or pop makes me wait for a copy. Each handles at most a few directory entries, however long the vector is.
 3. An item stays in its block until I pop it.
 4. The unused space stays near the square root of the size, as the vector shrinks as well as when it grows.
-5. An empty block is released only when a second one empties, so pushing and popping at a boundary doesn't keep allocating.
+5. An empty block is released only when a second one empties, so pushing and popping at a boundary doesn't keep allocating, or keep rebuilding the directory.
 6. Walking the chunks shows me every item once, in order.
 7. The counters tell me the truth about the work done and the slots unused.
+8. A valid call never panics. If I give a bad index, the error or the panic names my line, and not one in the package.
 
 ## Other rules
 - The first 256 items are in blocks of 16. After that, the size of a block doubles each time the index quadruples, so a chunk has at most 32 items up to index 1,023, and 64 up to 4,095.

@@ -39,22 +39,28 @@ Each call takes constant time, apart from `clone`, walking all the chunks, and d
 
 ## What's proved
 - A push adds its item at the end, a pop returns the last one, and neither changes any other item. A clone has the same items.
-- `at` never returns an item for an index that's outside the vector.
-- The chunks hold every item once, in order, and none is empty.
-- A push or a pop moves or clears at most 8 directory entries, as its counters count them. Whatever the order of calls, that's enough to finish each rebuild before the directory runs out of room.
+- `get` and `last` return what `at` does, and return none just when there's no such item. `at` never returns an item for an index that's outside the vector.
+- Storing an item through `at`, `get`, `last` or `chunk_from` changes that item and no other, and leaves the size and the counters alone.
+- The chunks hold every item once, in order, and none is empty. A `for` over them ends. `chunk_from` gives the items from its index to the end of that block.
+- No call panics, unless you give `at` or `chunk_from` a bad index, or a counter passes 2^63. Running out of memory isn't covered, and a vector that would need over 2^56 slots stops in that way.
+- A push or a pop moves or clears at most 8 directory entries. The directory's lists grow and shrink by just the numbers that `work()` reports, and the directory's recorded capacity changes only in a rebuild that it counts. Whatever the order of calls, each rebuild finishes before the directory runs out of room.
 - An index always has the same block and offset, and no block or directory ever holds more than the capacity that's recorded for it.
 - With n items, `unused()` reports at most max(32, 4√n) item slots and 11√n + 8 directory slots, whether the vector is growing or shrinking.
-- There's at most one empty block, and one is released only when a second empties. While the size stays between some n and n + 16, at most one block is allocated.
+- There's at most one empty block, and one is released only when a second empties. While the size stays between some n and n + 16, at most one block is allocated, and at most one rebuild begins.
+- In a native build, `at`, `get`, `last`, `chunk_from`, `chunks`, `work` and `unused` never allocate or free.
 
-The proofs are checked for the item types that this folder uses, such as Int. A program that imports the package proves its invariants again for its own types, which takes a few seconds.
+Where the proofs stop:
+- They're checked for the item types that this folder uses. The laws in proved.stet, on `get`, `last`, edits, panics and hovering, are for Int, and the one on allocating is for Text. A program that imports the package proves its invariants again for its own types, which takes a few seconds.
+- They see what a List holds, but not its capacity, its address or the time that a call takes.
+- The proof that calls don't panic is checked here, and isn't repeated in your program. So `stet add` and a release's report still count the package's guards, and its one call of `panic`, which no call reaches. A program can use the package under `must only panic explicitly` and `must terminate`, but can't push or pop under `must not panic`. `stet needs` lists one opt-out, `out_of_memory`, for the limit of 2^56.
 
 ## What's only tested
-- **That the counters match real memory, and that no block is reallocated.** A proof can't see a List's capacity. So test/heap.stet takes an optimized native build to 20 million items and back, and compares the heap with the counters after every call. A JavaScript build manages capacity in its own way, and isn't checked.
-- `get`, `last`, and edits made in place, by comparing the vector with a List.
-- That the items, chunks and counters are exactly those of the plain, untuned vector in tests/plain_vector.tests.
-- That calls don't panic, and that going back and forth doesn't keep rebuilding the directory.
+- **That the counters match real memory, and that no block is reallocated.** test/heap.stet compares the heap with the counters after every call, in an optimized native build. It goes to 20 million Ints and back, and wanders up and down with bytes, wide records and items that own memory. It also grows clones, drops vectors, and grows 4,000 small ones side by side. A JavaScript build manages capacity in its own way, and isn't checked.
+- **That a push or a pop does no other work that grows with the size.** By the runtime's own count of steps, the slowest is the same up to 300,000 items as up to 5,000.
+- That the items, chunks and counters are exactly those of the plain, untuned vector in tests/plain_vector.tests, and that a clone's counters are a new vector's.
+- What an importer sees, by test/importer.sh. A bad index is blamed on the caller's own line, `stet check` of the example above reports no guard in the package and no loop that may not end, and a program that makes every call can be released.
 
-Indexes and arithmetic are also checked at run time.
+The index that you give `at` or `chunk_from` is checked at run time, unless the compiler proves it. `stet check` refuses one that's certain to be bad, such as `samples.at(samples.size)`.
 
 ## Speed, and the pauses that remain
 These are from bench/main.stet, with 10 million Ints on one shared Linux x86-64 machine, where times vary by a third between runs.
@@ -67,7 +73,7 @@ These are from bench/main.stet, with 10 million Ints on one shared Linux x86-64 
 | Index, at random | 22 ns | 11 ns |
 | Walk, for each item | 0.9 ns | 0.8 ns |
 
-So use `chunks()` or `chunk_from` in a hot loop, and not `at`. That matters more in a JavaScript build, where `at` takes over 100 ns.
+So use `chunks()` or `chunk_from` in a hot loop, and not `at`. That matters more in a JavaScript build, where `at` takes about 100 ns.
 
 Two more benchmarks time whole programs. bench/recorder.stet records, plays, edits and erases 8 tracks of ten minutes, which are 922 MB of samples. bench/control.stet runs 10 million ticks on up to 100,000 records, which are 3.2 MB.
 

@@ -177,7 +177,7 @@ pub spec fn Directory.took_one_step(self, before: Directory<T>) -> Bool {
 }
 
 // Whether the counters went up by just what happened to the lists. The current one gained an entry
-// for each move, and the previous one lost an entry for each clear. Storage was replaced only if a
+// for each move, and the previous one lost an entry for each clear. The capacity changed only if a
 // rebuild was counted.
 spec fn Directory.counts_its_work(self, before: Directory<T>) -> Bool {
   // The block that a push adds, or a pop removes, isn't a rebuild's work.
