@@ -91,3 +91,25 @@ END
 succeeds stet release
 succeeds stet check -v
 never_says "^deps/.*\(warning\|explicit panic\)"
+
+# The everyday ways to fill and drain a vector can be released under those lines too.
+cat > src/main.stet <<'END'
+must only panic explicitly
+must terminate
+
+import audio/chunked_vector { ChunkedVector }
+
+fn refill(edit samples: ChunkedVector<Int>) {
+  while samples.pop() is some(sample) { Console.print("{sample}") }
+  while samples.size < 50 { samples.push(1) }
+  while samples.size > 5 { samples.pop() }
+  samples.push(2)
+  samples.at(samples.size - 1) = 3
+}
+
+fn main() {
+  var samples = ChunkedVector<Int>.new()
+  refill(edit samples)
+}
+END
+succeeds stet release
