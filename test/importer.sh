@@ -113,3 +113,54 @@ fn main() {
 }
 END
 succeeds stet release
+
+# An importer's guards are proved from just the short claims, and not the type's. Those have to give
+# the exact size after each call, and say when it finds an item, whatever the vector held before.
+cat > src/main.stet <<'END'
+must only panic explicitly
+
+import audio/chunked_vector { ChunkedVector }
+
+fn after_new() -> ChunkedVector<Text> {
+  names = ChunkedVector<Text>.new()
+  if names.size != 0 { never }
+  names
+}
+
+fn after_push(edit names: ChunkedVector<Text>) {
+  size = names.size
+  names.push("")
+  if names.size != size + 1 { never }
+}
+
+fn after_pop(edit names: ChunkedVector<Text>) {
+  size = names.size
+  if (names.pop() is none) != (size == 0) { never }
+  if names.size != max(size - 1, 0) { never }
+}
+
+fn after_edits(edit names: ChunkedVector<Text>, index: Int) {
+  size = names.size
+  if 0 <= index < size { names.at(index) = "at" }
+  if 0 <= index < size { names.chunk_from(index)[0] = "chunk" }
+  if edit names.get(index) is some(name) { name = "get" }
+  if edit names.last() is some(name) { name = "last" }
+  if names.size != size { never }
+}
+
+fn after_reads(names: ChunkedVector<Text>, index: Int) {
+  if names.clone().size != names.size { never }
+  if names.is_empty() != (names.size == 0) { never }
+  if (names.get(index) is not none) != (0 <= index < names.size) { never }
+  if names.size > 0 and names.last() is none { never }
+}
+
+fn main() {
+  var names = after_new()
+  for _ in Env.args() { after_push(edit names) }
+  after_pop(edit names)
+  after_edits(edit names, Env.args().size - 2)
+  after_reads(names, Env.args().size - 2)
+}
+END
+succeeds stet release
