@@ -172,7 +172,9 @@ pub Chunks<T> is Iterator {
 
 // Adds an item at the end.
 pub inline fn ChunkedVector.push(edit self, take item: T) {
-  claim @size == old @size + 1 and @has_items_of(old self, old @size)
+  // Here and below, the size has a claim to itself, since an importer's guards only use short ones.
+  claim @size == old @size + 1
+  claim @has_items_of(old self, old @size)
   claim identical(@at(old @size), item)
   claim @directory.took_one_step(old @directory)
 
@@ -195,7 +197,8 @@ pub inline fn ChunkedVector.push(edit self, take item: T) {
 pub inline fn ChunkedVector.pop(edit self) -> ignorable T? {
   claim (result is none) == (old @size == 0)
   claim if result is some(item) { identical(item, (old self).at(@size)) }
-  claim @size == max(old @size - 1, 0) and @has_items_of(old self, @size)
+  claim @size == max(old @size - 1, 0)
+  claim @has_items_of(old self, @size)
   claim @directory.took_one_step(old @directory)
 
   // A block is released only if this call emptied one when another was empty already.
@@ -208,14 +211,17 @@ pub inline fn ChunkedVector.pop(edit self) -> ignorable T? {
     @slots() >= @size + 16
   }
 
+  // An importer's guards can't use the type's claims, so both answers have to be plain from here.
+  if @size == 0 { return none }
   @size = if @size > @limits.pop_above { @size - 1 } else { @prepare_pop() }
-  @tail.pop()
+  some(@tail.pop() else lost())
 }
 
 // Copies every item into a new vector, which has its own counters. It takes time in proportion to
 // the size.
 pub fn ChunkedVector.clone<T: Owned + Copy>(self) -> ChunkedVector<T> {
-  claim result.size == @size and result.has_items_of(self, @size)
+  claim result.size == @size
+  claim result.has_items_of(self, @size)
 
   var other = ChunkedVector<T>.new()
   for index in 0..@size { other.push(@at(index)) }
@@ -253,7 +259,8 @@ pub fn ChunkedVector.unused(self) -> Unused {
 // This and prepare_pop are `simd` only because that keeps them from being inlined, which would
 // crowd the registers of every loop that pushes or pops.
 simd fn ChunkedVector.prepare_push(edit self) -> Size {
-  claim result == @size + 1 and @size == old @size and @has_items_of(old self, @size)
+  claim result == @size + 1 and @size == old @size
+  claim @has_items_of(old self, @size)
   claim @size < @tail_end and @directory.took_one_step(old @directory)
   claim @blocks_allocated == old @blocks_allocated + Int(@size == (old self).slots())
   claim @slots() == max((old self).slots(), @tail_end)
@@ -284,8 +291,10 @@ simd fn ChunkedVector.prepare_push(edit self) -> Size {
 
 // Does all of a pop but taking its item from the tail, and returns what the size will be.
 simd fn ChunkedVector.prepare_pop(edit self) -> Size {
-  claim result == max(@size - 1, 0) and @size == old @size and @has_items_of(old self, @size)
-  claim @size == 0 or @tail.size > Int(@spare is not none)
+  proved require @size > 0
+  claim result == @size - 1 and @size == old @size
+  claim @has_items_of(old self, @size)
+  claim @tail.size > Int(@spare is not none)
   claim @directory.took_one_step(old @directory) and @blocks_allocated == old @blocks_allocated
   claim @blocks_released
     == old @blocks_released + Int(old @tail.size == 1 and old @spare is not none)
@@ -295,7 +304,6 @@ simd fn ChunkedVector.prepare_pop(edit self) -> Size {
     @slots() >= result + 16
   }
 
-  if @size == 0 { return 0 }
   if @tail.is_empty() {
     spec start = @size - layout.block_size_at(@size - 1)
     proof layout.block_before(start, @size)
