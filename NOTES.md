@@ -3,6 +3,8 @@
 ## Open questions
 - **May a push call the allocator?** The spec bounds copying, and speaks of allocating and releasing blocks, so a push at the start of a block asks for one. How long that takes, or releasing one, is up to the allocator and the system, and README.md has measurements. There's no `reserve`, since room set aside in advance would break the limit on spare space.
 - **May a large vector's counters change, for a shorter pause as it's emptied?** The directory sits above the released blocks in the heap, so the allocator gives those back late and all at once. In a trial, rebuilding a large directory whenever it had lost 1/32 of its blocks cut the recorder's slowest callback while erasing from 2.2 ms to 1.2 ms. That changes what `work()` and `unused()` report, and tuning was to keep every answer, so it isn't done.
+- **Does the bound on copying have to hold in JavaScript?** It doesn't today, since a JavaScript build can't reserve room in most lists, and the engine may copy a block or the directory as it grows. The alternative is to fill each one with placeholders when it's made, which is a pause of its own, or to build for Wasm.
+- **Should a program be able to use the package under `must not panic`?** It can't today, even to read. The counters would have to wrap, and the guards would have to be proved without the type's claims.
 - **Which of two empty blocks is released?** The spec doesn't say. It's the later one, since the next push needs the earlier.
 
 ## What must always hold

@@ -45,20 +45,21 @@ Each call takes constant time, apart from `clone`, walking all the chunks, and d
 - No call panics, unless you give `at` or `chunk_from` a bad index, or a counter passes 2^63. Running out of memory isn't covered, and a vector that would need over 2^56 slots stops in that way.
 - A push or a pop moves or clears at most 8 directory entries. The directory's lists grow and shrink by just the numbers that `work()` reports, and the directory's recorded capacity changes only in a rebuild that it counts. Whatever the order of calls, each rebuild finishes before the directory runs out of room.
 - An index always has the same block and offset, and no block or directory ever holds more than the capacity that's recorded for it.
-- With n items, `unused()` reports at most max(32, 4√n) item slots and 11√n + 8 directory slots, whether the vector is growing or shrinking.
+- With n items, `unused()` reports at most max(32, 4√n) item slots and 11√n + 8 directory slots, whether the vector is growing or shrinking. That its count of directory slots isn't too low is only tested.
 - There's at most one empty block, and one is released only when a second empties. While the size stays between some n and n + 16, at most one block is allocated, and at most one rebuild begins.
+- A push or a pop reserves room for a list just as often as `work()` counts a new block or a rebuild. That nothing else in those calls allocates is only tested.
 - In a native build, `at`, `get`, `last`, `chunk_from`, `chunks`, `work` and `unused` never allocate or free.
 
 Where the proofs stop:
 - They're checked for the item types that this folder uses. The laws in proved.stet, on `get`, `last`, edits, panics and hovering, are for Int, and the one on allocating is for Text. A program that imports the package proves its invariants again for its own types, which takes a few seconds.
 - They see what a List holds, but not its capacity, its address or the time that a call takes.
-- The proof that calls don't panic is checked here, and isn't repeated in your program. So `stet add` and a release's report still count the package's guards, and its one call of `panic`, which no call reaches. A program can use the package under `must only panic explicitly` and `must terminate`, but can't push or pop under `must not panic`. `stet needs` lists one opt-out, `out_of_memory`, for the limit of 2^56.
+- The proof that calls don't panic is checked here, and isn't repeated in your program. So `stet add` and a release's report still count the package's guards, and its one call of `panic`, which no call reaches. A program can use the package under `must only panic explicitly` and `must terminate`, and rely there on the size after each call. But `must not panic` refuses `push`, `pop` and even reads such as `get`. `stet needs` lists one opt-out, `out_of_memory`, for the limit of 2^56.
 
 ## What's only tested
-- **That the counters match real memory, and that no block is reallocated.** test/heap.stet compares the heap with the counters after every call, in an optimized native build. It goes to 20 million Ints and back, and wanders up and down with bytes, wide records and items that own memory. It also grows clones, drops vectors, and grows 4,000 small ones side by side. A JavaScript build manages capacity in its own way, and isn't checked.
+- **That the counters match real memory, and that no block is reallocated.** test/heap.stet compares the heap with the counters after every call, in an optimized native build. It goes to 20 million Ints and back, and wanders up and down with bytes, wide records and items that own memory. It also grows clones, drops vectors, and grows 4,000 small ones side by side. A JavaScript build gives no such promise. It can't reserve room in the directory or in a block of Ints, so the engine may copy one as it grows.
 - **That a push or a pop does no other work that grows with the size.** By the runtime's own count of steps, the slowest is the same up to 300,000 items as up to 5,000.
 - That the items, chunks and counters are exactly those of the plain, untuned vector in tests/plain_vector.tests, and that a clone's counters are a new vector's.
-- What an importer sees, by test/importer.sh. A bad index is blamed on the caller's own line, `stet check` of the example above reports no guard in the package and no loop that may not end, and a program that makes every call can be released.
+- What an importer sees, by test/importer.sh. A bad index is blamed on the caller's own line, `stet check` of the example above reports no guard in the package and no loop that may not end, and a program that makes every call, or loops until a vector is full or empty, can be released.
 
 The index that you give `at` or `chunk_from` is checked at run time, unless the compiler proves it. `stet check` refuses one that's certain to be bad, such as `samples.at(samples.size)`.
 

@@ -180,6 +180,7 @@ pub inline fn ChunkedVector.push(edit self, take item: T) {
 
   // A block is allocated only if there's no unused slot, and none is released.
   claim @blocks_allocated == old @blocks_allocated + Int(old @size == (old self).slots())
+  claim list_with_room.calls.size == @allocations() - (old self).allocations()
   claim @blocks_released == old @blocks_released
   claim if old @size < (old self).slots() {
     @slots() == (old self).slots()
@@ -202,6 +203,7 @@ pub inline fn ChunkedVector.pop(edit self) -> ignorable T? {
   claim @directory.took_one_step(old @directory)
 
   // A block is released only if this call emptied one when another was empty already.
+  claim list_with_room.calls.size == @allocations() - (old self).allocations()
   claim @blocks_allocated == old @blocks_allocated
   claim @blocks_released
     == old @blocks_released + Int(old @tail.size == 1 and old @spare is not none)
@@ -354,6 +356,8 @@ pub spec fn ChunkedVector.has_items_of(self, before: ChunkedVector<T>, count: In
 pub spec fn ChunkedVector.slots(self) -> Int {
   if @spare is none { @tail_end } else { @tail_end + layout.block_size_at(@tail_end) }
 }
+
+spec fn ChunkedVector.allocations(self) -> Int { @blocks_allocated + @directory.rebuilds }
 
 // Whether no rebuild can begin while the size stays between `low` and `low + 16`.
 internal spec fn ChunkedVector.is_steady(self, low: Int) -> Bool {
