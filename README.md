@@ -42,7 +42,7 @@ Each call takes constant time, apart from `clone`, walking all the chunks, and d
 - `get` and `last` return what `at` does, and return none just when there's no such item. `at` never returns an item for an index that's outside the vector.
 - Storing an item through `at`, `get`, `last` or `chunk_from` changes that item and no other, and leaves the size and the counters alone.
 - The chunks hold every item once, in order, and none is empty. A `for` over them ends. `chunk_from` gives the items from its index to the end of that block.
-- No call panics, unless you give `at` or `chunk_from` a bad index, or a counter passes 2^63. Running out of memory isn't covered, and a vector that would need over 2^56 slots stops in that way.
+- No push, pop or read panics, unless you give `at` or `chunk_from` a bad index, or a counter passes 2^63. Running out of memory isn't covered, and a vector that would need over 2^56 slots stops in that way.
 - A push or a pop moves or clears at most 8 directory entries. The directory's lists grow and shrink by just the numbers that `work()` reports, and the directory's recorded capacity changes only in a rebuild that it counts. Whatever the order of calls, each rebuild finishes before the directory runs out of room.
 - An index always has the same block and offset, and no block or directory ever holds more than the capacity that's recorded for it.
 - With n items, `unused()` reports at most max(32, 4√n) item slots and 11√n + 8 directory slots, whether the vector is growing or shrinking. That its count of directory slots isn't too low is only tested.
@@ -58,6 +58,7 @@ Where the proofs stop:
 ## What's only tested
 - **That the counters match real memory, and that no block is reallocated.** test/heap.stet compares the heap with the counters after every call, in an optimized native build. It goes to 20 million Ints and back, and wanders up and down with bytes, wide records and items that own memory. It also grows clones, drops vectors, and grows 4,000 small ones side by side. A JavaScript build gives no such promise. It can't reserve room in the directory or in a block of Ints, so the engine may copy one as it grows.
 - **That a push or a pop does no other work that grows with the size.** By the runtime's own count of steps, the slowest is the same up to 300,000 items as up to 5,000.
+- That `new` and `clone` don't reach the package's one `panic`. Their guards are proved.
 - That the items, chunks and counters are exactly those of the plain, untuned vector in tests/plain_vector.tests, and that a clone's counters are a new vector's.
 - What an importer sees, by test/importer.sh. A bad index is blamed on the caller's own line, `stet check` of the example above reports no guard in the package and no loop that may not end, and a program that makes every call, or loops until a vector is full or empty, can be released.
 

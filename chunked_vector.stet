@@ -135,7 +135,7 @@ fn ChunkedVector.find_chunk(self, index: Size) -> edit [T]? {
 
 // proved.stet shows that no call gets here. A plain index in `at` or `chunk_from` would do the same
 // job, but its guard would be copied to each call, and reported to importers as unproved.
-fn lost() -> never { panic("an item isn't where the layout says") }
+internal fn lost() -> never { panic("an item isn't where the layout says") }
 
 // Goes through the items in order, as one slice for each block. No slice is empty.
 pub fn ChunkedVector.chunks(self) -> Chunks<T> {

@@ -5,7 +5,7 @@
 // chunked_vector.stet, where an importer's release would have to prove them again, and couldn't.
 must only panic explicitly
 
-import ./chunked_vector { ChunkedVector, Work, chunk_has_next_items }
+import ./chunked_vector { ChunkedVector, Work, chunk_has_next_items, lost }
 import ./layout
 
 pub type Call = push | pop
@@ -18,6 +18,9 @@ pub fn make_call(edit vector: ChunkedVector<Int>, call: Call) {
   claim 0 <= entries_handled(vector.work()) - entries_handled(before) <= 8
   claim 0 <= blocks_handled(vector.work()) - blocks_handled(before) <= 1
   claim 0 <= vector.work().rebuilds - before.rebuilds <= 1
+
+  // The `must` line covers the guards, and this covers the package's one `panic`.
+  claim lost never called
 
   match call {
     :push => vector.push(0)
