@@ -1,0 +1,11 @@
+#!/bin/sh
+# Runs each case of erasing/main.stet in a process of its own, so that it starts with a new heap.
+set -eu
+if [ "$(uname)" != Linux ]; then
+  echo "it reads the resident memory as Linux reports it" > "$SKIP_FILE"
+  exit 0
+fi
+
+stet build test/erasing/main.stet -o tmp/erasing
+for minutes in 1 10 20; do tmp/erasing minutes "$minutes"; done
+for seed in 1 2 3 4; do tmp/erasing seed "$seed"; done
