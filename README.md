@@ -47,6 +47,7 @@ Each call takes constant time, apart from `clone`, walking all the chunks, and d
 - An index always has the same block and offset, and no block or directory ever holds more than the capacity that's recorded for it.
 - With n items, `unused()` reports at most max(32, 4√n) item slots and 11√n + 8 directory slots, whether the vector is growing or shrinking. That its count of directory slots isn't too low is only tested.
 - There's at most one empty block, and one is released only when a second empties. While the size stays between some n and n + 16, at most one block is allocated, and at most one rebuild begins.
+- A shrinking vector begins a rebuild before it's 65,536 items and one block shorter than when the last one began. That this gets the memory back to the system is only tested.
 - A push or a pop reserves room for a list just as often as `work()` counts a new block or a rebuild. That nothing else in those calls allocates is only tested.
 - In a native build, `at`, `get`, `last`, `chunk_from`, `chunks`, `work` and `unused` never allocate or free.
 
@@ -57,6 +58,7 @@ Where the proofs stop:
 
 ## What's only tested
 - **That the counters match real memory, and that no block is reallocated.** test/heap.stet compares the heap with the counters after every call, in an optimized native build. It goes to 20 million Ints and back, and wanders up and down with bytes, wide records and items that own memory. It also grows clones, drops vectors, and grows 4,000 small ones side by side. A JavaScript build gives no such promise. It can't reserve room in the directory or in a block of Ints, so the engine may copy one as it grows.
+- **That emptying a vector gives its memory back a little at a time.** On Linux, test/erasing.sh reads the resident memory as it erases recordings of up to 20 minutes, and drawn sessions of up to 1 GB. What's still to be given back has to stay under a limit that doesn't depend on the length.
 - **That a push or a pop does no other work that grows with the size.** By the runtime's own count of steps, the slowest is the same up to 300,000 items as up to 5,000.
 - That `new` and `clone` don't reach the package's one `panic`. Their guards are proved.
 - That the items, chunks and counters are exactly those of the plain, untuned vector in tests/plain_vector.tests, and that a clone's counters are a new vector's.
@@ -81,7 +83,19 @@ Two more benchmarks time whole programs. bench/recorder.stet records, plays, edi
 
 | | Whole run | Peak memory | Slowest callback or tick, in a typical run |
 |-|-:|-:|-|
-| Recorder | 4 to 5 s | 931 MB | 1.2 ms while recording, and 2.1 ms while erasing |
+| Recorder | 3 to 5 s | 931 MB | 0.9 ms while recording, and 0.9 ms while erasing |
 | Control loop | 0.6 to 0.8 s | 3.3 MB | 0.1 ms |
 
-The package bounds its own work, but not the allocator's or the system's. A push or a pop may allocate or free one block and one directory. Most of the recorder's callbacks take 1 or 2 µs. The slowest wait for the system to supply a fresh 2 MB page, or for the allocator to give back hundreds of megabytes at once, and in some runs they take over 3 ms. A List that grows waits for pages too, so measure on your own target. If your deadline allows no allocation at all, use a fixed buffer.
+Those slowest times include the machine's noise. `sh bench/callbacks.sh` leaves it out, by taking each callback's least time over five runs. It records 8 tracks of 32-bit samples at 48 kHz and then erases them, 64 samples from each in a callback, which has 1.33 ms.
+
+| Recording | Slowest while recording | Slowest while erasing |
+|-|-:|-:|
+| 1 minute | 0.1 ms | 0.2 to 0.3 ms |
+| 10 minutes | 0.2 to 0.4 ms | 0.5 to 1.0 ms |
+| 20 minutes | 0.2 to 0.5 ms | 0.2 to 0.3 ms |
+
+The package bounds its own work, but not the allocator's or the system's. A push or a pop may allocate or free one block and one directory. Most of the recorder's callbacks take 1 or 2 µs. The slowest wait for the system to supply a fresh 2 MB page, or for the allocator to give memory back, and in some runs they take over 2 ms.
+
+The allocator gives back about 16 MB at a time, however long the recording is, or up to 96 MB once the heap has shrunk and grown again. That's slowest near the end of an erasing, since the heap's first 32 MB are in small pages. It only gives back the top of its heap, so anything else that your program allocated during a recording can hold back the blocks below it, until that's freed too.
+
+A List that grows waits for pages too, so measure on your own target. If your deadline allows no allocation at all, use a fixed buffer.

@@ -47,6 +47,15 @@ pub unique type ChunkedVector<T: Owned> {
   claim if @spare is some(block) { block.is_empty() and not @tail.is_empty() }
   claim @blocks_allocated - @blocks_released == @directory.size + 1 + Int(@spare is not none)
 
+  // The directory follows a shrinking vector down the heap, so few released blocks lie below it.
+  claim @directory.built_at < @tail_end + 65_536
+
+  // Such a rebuild never has to wait for another, and it makes the directory smaller.
+  claim @rebuild_ends_within(@tail.size)
+  claim if @directory.built_at > 0 {
+    @directory.capacity >= 2 * layout.locate(@directory.built_at - 1).block
+  }
+
   // The limits are never stale.
   claim @limits == limits_for(@directory, @tail_start, @tail_end, has_spare: @spare is not none)
 
@@ -279,7 +288,7 @@ simd fn ChunkedVector.prepare_push(edit self) -> Size {
       list_with_room<T>(block_size)
     }
 
-    @directory.push(replace(edit @tail, next))
+    @directory.push(replace(edit @tail, next), @size)
     @tail_start = @size
     @tail_end = new_end
     proof layout.whole_block(@tail_start, @tail_end)
@@ -296,7 +305,7 @@ simd fn ChunkedVector.prepare_pop(edit self) -> Size {
   proved require @size > 0
   claim result == @size - 1 and @size == old @size
   claim @has_items_of(old self, @size)
-  claim @tail.size > Int(@spare is not none)
+  claim @tail.size > Int(@spare is not none) and @rebuild_ends_within(@tail.size - 1)
   claim @directory.took_one_step(old @directory) and @blocks_allocated == old @blocks_allocated
   claim @blocks_released
     == old @blocks_released + Int(old @tail.size == 1 and old @spare is not none)
@@ -311,8 +320,9 @@ simd fn ChunkedVector.prepare_pop(edit self) -> Size {
     proof layout.block_before(start, @size)
     proof layout.whole_block(start, @size)
     prove is_in_full_block(@directory, @size - 1)
+    proof layout.blocks_before(@size, @directory.built_at)
 
-    @spare = replace(edit @tail, @directory.pop())
+    @spare = replace(edit @tail, @directory.pop(@size))
     @tail_end = @tail_start
     @tail_start -= @tail.size
   } else {
@@ -360,9 +370,18 @@ pub spec fn ChunkedVector.slots(self) -> Int {
 spec fn ChunkedVector.allocations(self) -> Int { @blocks_allocated + @directory.rebuilds }
 
 // Whether no rebuild can begin while the size stays between `low` and `low + 16`.
-internal spec fn ChunkedVector.is_steady(self, low: Int) -> Bool {
+internal spec fn ChunkedVector.is_steady(self, low: Size) -> Bool {
   (@tail_end >= low + 16 or not @directory.grows_on_push())
     and (@tail_start <= low or not @directory.shrinks_on_pop())
+    and not @directory.is_stranded(low)
+}
+
+// Whether a rebuild is over by the time that a whole block has been popped, if the tail has this
+// many pops left. So it never delays the next one.
+spec fn ChunkedVector.rebuild_ends_within(self, pops: Int) -> Bool {
+  not @directory.is_rebuilding()
+    or @directory.built_at <= @tail_start
+    or (@directory.built_at <= @tail_end and @directory.work_left() <= 8 * pops)
 }
 
 spec fn is_in_full_block<T: Owned>(directory: Directory<T>, index: Size) -> Bool {

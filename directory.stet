@@ -9,6 +9,10 @@
 //
 // When all have moved, the steps go on to clear the emptied entries, shown as dashes. Dropping them
 // all at once would visit each one, and that's a pause too.
+//
+// A rebuild also begins once the vector has lost `items_per_rebuild` items since the last one. The
+// allocator gives memory back from the top of its heap, so released blocks that lie below the
+// storage have to wait for it to move, and then all go in one call.
 
 // The most entries that one step moves or clears. A rebuild of n entries has 2n of those to do, and
 // each push adds two. It must be over within n / 2 pushes or pops, when the next one may be due.
@@ -16,15 +20,21 @@ pub const entries_per_step = 8
 
 const smallest_capacity = 8
 
+// Half as many made erasing a quarter slower, and the allocator's pauses were no shorter.
+const items_per_rebuild = 65_536
+
 pub type Directory<T: Owned> {
   pub readonly size: Size = 0,
 
   // A List doesn't tell its capacity, so these record what was reserved. Neither list is ever
   // pushed past that, since it would then copy itself.
   entries: List<List<T>>,
-  capacity: Size,
+  pub readonly capacity: Size,
   previous: List<List<T>> = [],
   previous_capacity: Size = 0,
+
+  // How many items the vector had when the current storage was allocated.
+  pub readonly built_at: Size = 0,
 
   pub readonly rebuilds: Int = 0,
   pub readonly entries_moved: Int = 0,
@@ -53,34 +63,42 @@ pub fn Directory.item(self, number: Size, offset: Size) -> edit T? {
   if number < @previous.size { @previous[number].get(offset) } else { none }
 }
 
-// Adds a block, and takes one step.
-pub fn Directory.push(edit self, take block: List<T>) {
+// Adds a block, and takes one step. Here and below, `item_count` is the vector's size.
+pub fn Directory.push(edit self, take block: List<T>, item_count: Size) {
   proved require @is_on_schedule()
   claim @is_on_schedule() and @took_one_step(old self)
   claim @size == old @size + 1 and @has_blocks_of(old self, old @size)
   claim identical(@block(old @size), block)
   claim @rebuilds == old @rebuilds + Int((old self).grows_on_push()) and not @shrinks_on_pop()
+  claim @built_at == if @rebuilds == old @rebuilds { old @built_at } else { item_count }
+  claim @rebuilds > old @rebuilds or @work_left() <= (old self).work_left()
 
   if @entries.size < @size { @previous.push(block) } else { @entries.push(block) }
   @size += 1
   @step()
-  if 4 * @size >= 3 * @capacity { @begin_rebuild() }
+  if 4 * @size >= 3 * @capacity { @begin_rebuild(item_count) }
 }
 
 // Removes the last block, and takes one step.
-pub fn Directory.pop(edit self) -> List<T> {
+pub fn Directory.pop(edit self, item_count: Size) -> List<T> {
   require @size > 0
   proved require @is_on_schedule()
+  proved require if @is_stranded(item_count) { @is_ready_to_shrink() }
   claim @is_on_schedule() and @took_one_step(old self)
   claim @size == old @size - 1 and @has_blocks_of(old self, @size)
   claim identical(result, (old self).block(@size))
-  claim @rebuilds == old @rebuilds + Int((old self).shrinks_on_pop()) and not @grows_on_push()
+  claim @rebuilds
+    == old @rebuilds + Int((old self).shrinks_on_pop() or (old self).is_stranded(item_count))
+  claim not @grows_on_push()
+  claim @built_at == if @rebuilds == old @rebuilds { old @built_at } else { item_count }
+  claim @rebuilds > old @rebuilds or @work_left() <= (old self).work_left()
 
   edit holder = if @entries.size < @size { @previous } else { @entries }
   block = holder.pop() else never
   @size -= 1
   @step()
-  if 4 * @size <= @capacity and @capacity > smallest_capacity { @begin_rebuild() }
+  is_sparse = 4 * @size <= @capacity and @capacity > smallest_capacity
+  if is_sparse or @is_stranded(item_count) { @begin_rebuild(item_count) }
   block
 }
 
@@ -90,6 +108,7 @@ pub inline fn Directory.step(edit self) {
   claim if (old self).is_on_schedule() { @is_on_schedule() }
   claim @took_one_step(old self) and @rebuilds == old @rebuilds
   claim @size == old @size and @has_blocks_of(old self, @size)
+  claim @work_left() == max((old self).work_left() - entries_per_step, 0)
 
   if @is_rebuilding() { @continue_rebuild() }
 }
@@ -103,12 +122,18 @@ pub fn Directory.unused_slots(self) -> Int {
 
 pub fn Directory.is_rebuilding(self) -> Bool { @previous_capacity > 0 }
 
-fn Directory.begin_rebuild(edit self) {
+// Whether so many blocks may have been released below the storage that it's time to move it.
+pub fn Directory.is_stranded(self, item_count: Size) -> Bool {
+  @built_at - item_count >= items_per_rebuild
+}
+
+fn Directory.begin_rebuild(edit self, item_count: Size) {
   proved require not @is_rebuilding()
 
   @previous_capacity = @capacity
   @capacity = max(2 * @size, smallest_capacity)
   @previous = replace(edit @entries, list_with_room(@capacity))
+  @built_at = item_count
   @rebuilds += 1
 }
 
@@ -202,15 +227,21 @@ spec fn Directory.counts_its_work(self, before: Directory<T>) -> Bool {
   }
 }
 
-// Whether the next push would begin a rebuild, and whether the next pop would.
+// Whether the next push would leave the storage too full, and the next pop would leave it too
+// empty.
 pub spec fn Directory.grows_on_push(self) -> Bool { 4 * (@size + 1) >= 3 * @capacity }
 
 pub spec fn Directory.shrinks_on_pop(self) -> Bool {
   4 * (@size - 1) <= @capacity and @capacity > smallest_capacity
 }
 
+// Whether the next pop could begin a rebuild, and that would make the storage smaller.
+spec fn Directory.is_ready_to_shrink(self) -> Bool {
+  not @is_rebuilding() and @capacity > max(2 * (@size - 1), smallest_capacity)
+}
+
 // The entries that are still to be moved, and those that are still to be cleared.
-spec fn Directory.work_left(self) -> Int { @size - @entries.size + @previous.size }
+pub spec fn Directory.work_left(self) -> Int { @size - @entries.size + @previous.size }
 
 // No rebuild is overdue, and one that's under way will keep its deadlines whatever calls come next.
 pub spec fn Directory.is_on_schedule(self) -> Bool {

@@ -7,11 +7,11 @@ fn Pair.call(edit self, call: Call) {
   work_before = @directory.entries_moved + @directory.entries_cleared
   match call {
     :push => {
-      @directory.push([@next])
+      @directory.push([@next], @model.size + 1)
       @model.push(@next)
       @next += 1
     }
-    :pop => if @model.pop() is some(last) { expect @directory.pop() == [last] }
+    :pop => if @model.pop() is some(last) { expect @directory.pop(@model.size + 1) == [last] }
     :step => @directory.step()
   }
 

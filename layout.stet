@@ -160,6 +160,21 @@ pub proof fn near_square_root(index: Size) {
   claim 2 * locate(index).block <= 3 * index.isqrt()
 }
 
+// The blocks before an index are few next to the size of the last of them, and a longer vector has
+// at least as many.
+pub proof fn blocks_before(end: Size, longer: Size) {
+  require end > 0
+  claim 2 * locate(end).block <= 3 * block_size_at(end - 1)
+  claim if longer > max(end, 256) { locate(longer - 1).block >= max(locate(end).block, 16) }
+
+  next_index(end - 1, end)
+  without_bits(end - 1)
+  if longer > max(end, 256) {
+    later_index(end, longer - 1)
+    later_index(256, longer - 1)
+  }
+}
+
 // What locate works out, in ordinary arithmetic, and the range of block numbers that have each
 // size.
 proof fn without_bits(index: Size) {

@@ -9,6 +9,7 @@ pub type PlainVector {
   tail_start: Size = 0,
   tail_end: Size = 16,
   has_spare: Bool = false,
+  size_at_rebuild: Size = 0,
   blocks_allocated: Int = 1,
   blocks_released: Int = 0,
 }
@@ -30,6 +31,7 @@ pub fn PlainVector.push(edit self, item: Int) {
     if not @has_spare { @blocks_allocated += 1 }
     @has_spare = false
     @directory.push(@tail.take())
+    if 4 * @directory.size >= 3 * @directory.capacity { @begin_rebuild() }
     @tail_start = @size
     @tail_end = @size + block_size_at(@size)
   } else {
@@ -45,6 +47,8 @@ pub fn PlainVector.pop(edit self) -> Int? {
   if @tail.is_empty() {
     @has_spare = true
     @tail = @directory.pop()
+    is_sparse = 4 * @directory.size <= @directory.capacity and @directory.capacity > 8
+    if is_sparse or @size + 65_536 <= @size_at_rebuild { @begin_rebuild() }
     @tail_end = @tail_start
     @tail_start -= @tail.size
   } else {
@@ -59,6 +63,11 @@ pub fn PlainVector.pop(edit self) -> Int? {
   }
 
   item
+}
+
+fn PlainVector.begin_rebuild(edit self) {
+  @directory.begin_rebuild()
+  @size_at_rebuild = @size
 }
 
 pub fn PlainVector.work(self) -> Work {
@@ -100,7 +109,6 @@ fn Directory.push(edit self, take block: List<Int>) {
   if @entries.size < @size { @previous.push(block) } else { @entries.push(block) }
   @size += 1
   @step()
-  if 4 * @size >= 3 * @capacity { @begin_rebuild() }
 }
 
 fn Directory.pop(edit self) -> List<Int> {
@@ -108,7 +116,6 @@ fn Directory.pop(edit self) -> List<Int> {
   block = holder.remove(@size - 1)
   @size -= 1
   @step()
-  if 4 * @size <= @capacity and @capacity > 8 { @begin_rebuild() }
   block
 }
 

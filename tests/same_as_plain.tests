@@ -72,3 +72,11 @@ test "they agree in a control loop, which turns around during rebuilds and at bo
     pair.compare_chunks()
   }
 }
+
+test "they agree on a vector that's long enough to be rebuilt for the items that it loses" {
+  var pair = Pair {}
+  for size in [300_000, 150_000, 200_000, 0] {
+    pair.resize(size)
+    pair.compare_chunks()
+  }
+}
