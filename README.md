@@ -58,6 +58,7 @@ Where the proofs stop:
 
 ## What's only tested
 - **That the counters match real memory, and that no block is reallocated.** test/heap.stet compares the heap with the counters after every call, in an optimized native build. It goes to 20 million Ints and back, and wanders up and down with bytes, wide records and items that own memory. It also grows clones, drops vectors, and grows 4,000 small ones side by side. A JavaScript build gives no such promise. It can't reserve room in the directory or in a block of Ints, so the engine may copy one as it grows.
+- **That a push or a pop of Ints asks for no memory but what the counters show.** tests/allocations.tests counts the bytes that each call asks for, up to 30 million items and back, even if it frees as many.
 - **That emptying a vector gives its memory back a little at a time.** On Linux, test/erasing.sh reads the resident memory as it erases recordings of up to 20 minutes, and drawn sessions of up to 1 GB. What's still to be given back has to stay under a limit that doesn't depend on the length.
 - **That a push or a pop does no other work that grows with the size.** By the runtime's own count of steps, the slowest is the same up to 300,000 items as up to 5,000.
 - That `new` and `clone` don't reach the package's one `panic`. Their guards are proved.

@@ -1,0 +1,80 @@
+// Counts the bytes that calls ask the heap for. A call that frees one list and allocates another
+// leaves the heap's size as it was, so test/heap.stet wouldn't see it.
+import chunked_vector { ChunkedVector, Unused, Work }
+import sim
+
+const item_bytes = 8
+const entry_bytes = 24
+
+fn pop_two_and_push_two(edit vector: ChunkedVector<Int>) {
+  for _ in 0..2 { vector.pop() }
+  for n in 0..2 { vector.push(n) }
+}
+
+test "popping and pushing at a boundary asks for no memory" {
+  (size, blocks, item_slots) = each((33, 3, 15), (1025, 41, 63), (1_048_577, 1529, 2047))
+  var vector = ChunkedVector<Int>.new()
+  for n in 0..size { vector.push(n) }
+  pop_two_and_push_two(edit vector)
+
+  rebuilds = vector.work().rebuilds
+  bytes = sim.bytes_allocated(() => {
+    for _ in 0..1000 { pop_two_and_push_two(edit vector) }
+  })
+
+  expect bytes == 0 and vector.work().rebuilds == rebuilds
+  expect vector.size == size and vector.unused().item_slots == item_slots
+  expect vector.work().blocks_allocated == blocks and vector.work().blocks_released == 0
+}
+
+data Counters { size: Int, work: Work, unused: Unused }
+
+fn counters_of(vector: ChunkedVector<Int>) -> Counters {
+  Counters { size: vector.size, work: vector.work(), unused: vector.unused() }
+}
+
+// The size of the block and the directory that the counters say one call allocated. Such a call
+// crosses a boundary, so it also fills or empties one slot of each.
+fn counted_bytes(before: Counters, after: Counters) -> Int {
+  filled = after.size - before.size
+  item_slots = after.unused.item_slots - before.unused.item_slots + filled
+  directory_slots = after.unused.directory_slots - before.unused.directory_slots + filled
+  blocks = after.work.blocks_allocated - before.work.blocks_allocated
+  rebuilds = after.work.rebuilds - before.work.rebuilds
+  blocks * item_slots * item_bytes + rebuilds * directory_slots * entry_bytes
+}
+
+// Pushes if the vector is below this size, and otherwise pops.
+fn check_call(edit vector: ChunkedVector<Int>, size: Int) {
+  before = counters_of(vector)
+  bytes = sim.bytes_allocated(() => if vector.size < size { vector.push(0) } else { vector.pop() })
+  expect bytes == counted_bytes(before, counters_of(vector))
+}
+
+fn resize(edit vector: ChunkedVector<Int>, size: Int) {
+  while vector.size != size { check_call(edit vector, size) }
+  if vector.is_empty() { check_call(edit vector, 0) }
+}
+
+type SmallSize = Int where 0 <= it <= 1500
+
+test "each call asks for just what it counts, however the size wanders" (sizes: List<SmallSize>) {
+  var vector = ChunkedVector<Int>.new()
+  for size in sizes { resize(edit vector, size) }
+}
+
+test "each call asks for just what it counts, if the vector turns around at every size" {
+  swing = each(2, 40)
+  var vector = ChunkedVector<Int>.new()
+  for distance in -5000..=5000 {
+    size = 5000 - distance.abs()
+    resize(edit vector, size + swing)
+    resize(edit vector, size)
+  }
+}
+
+test "each call asks for just what it counts, in a long vector" {
+  set_time_limit(300s)
+  var vector = ChunkedVector<Int>.new()
+  for size in [30_000_000, 29_000_000, 29_500_000, 0] { resize(edit vector, size) }
+}
