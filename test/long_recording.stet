@@ -7,6 +7,15 @@ fn check(is_true: Bool, rule: Literal) {
   if not is_true { panic("expected that {rule}") }
 }
 
+fn push_thirty_million() {
+  var vector = ChunkedVector<Int>.new()
+  for n in 0..30_000_000 { vector.push(n) }
+  check(vector.size == 30_000_000, "every push succeeds")
+  check(vector.at(25_000_000) == 25_000_000 and vector.last() == 29_999_999, "the items are there")
+  check(vector.work().blocks_allocated == 7751, "7,751 blocks were allocated")
+  check(vector.unused().item_slots == 7296, "7,296 item slots are unused")
+}
+
 fn record_ten_minutes() -> ChunkedVector<i32> {
   var track = ChunkedVector<i32>.new()
   for n in 0..ten_minutes { track.push(i32(n)) }
@@ -52,6 +61,7 @@ fn hover_partway() {
 }
 
 fn main() {
+  push_thirty_million()
   erase_everything()
   hover_partway()
 }
