@@ -14,6 +14,7 @@ None.
 8. A valid call never panics. If I give a bad index, the error or the panic names my line, and not one in the package.
 9. Emptying a vector gives its memory back a little at a time, and not in a lump that grows with what it held.
 10. A push or a pop asks for memory only when the counters show a new block or a rebuild.
+11. A push never gives up while there's memory and the vector is below its limit of 2^56 slots.
 
 ## Other rules
 - The first 256 items are in blocks of 16. After that, the size of a block doubles each time the index quadruples, so a chunk has at most 32 items up to index 1,023, and 64 up to 4,095.

@@ -42,7 +42,8 @@ Each call takes constant time, apart from `clone`, walking all the chunks, and d
 - `get` and `last` return what `at` does, and return none just when there's no such item. `at` never returns an item for an index that's outside the vector.
 - Storing an item through `at`, `get`, `last` or `chunk_from` changes that item and no other, and leaves the size and the counters alone.
 - The chunks hold every item once, in order, and none is empty. A `for` over them ends. `chunk_from` gives the items from its index to the end of that block.
-- No push, pop or read panics, unless you give `at` or `chunk_from` a bad index, or a counter passes 2^63. Running out of memory isn't covered, and a vector that would need over 2^56 slots stops in that way.
+- No push, pop or read panics, unless you give `at` or `chunk_from` a bad index, or a counter passes 2^63.
+- A push or a pop always ends, and never gives up while there's memory, unless it's a push onto 2^56 items. That one stops as if memory had run out. With n items, no list that a call reserves has over 3√n + 16 slots.
 - A push or a pop moves or clears at most 8 directory entries. The directory's lists grow and shrink by just the numbers that `work()` reports, and the directory's recorded capacity changes only in a rebuild that it counts. Whatever the order of calls, each rebuild finishes before the directory runs out of room.
 - An index always has the same block and offset, and no block or directory ever holds more than the capacity that's recorded for it.
 - With n items, `unused()` reports at most max(32, 4√n) item slots and 11√n + 8 directory slots, whether the vector is growing or shrinking. That its count of directory slots isn't too low is only tested.
@@ -52,7 +53,7 @@ Each call takes constant time, apart from `clone`, walking all the chunks, and d
 - In a native build, `at`, `get`, `last`, `chunk_from`, `chunks`, `work` and `unused` never allocate or free.
 
 Where the proofs stop:
-- They're checked for the item types that this folder uses. The laws in proved.stet, on `get`, `last`, edits, panics and hovering, are for Int, and the one on allocating is for Text. A program that imports the package proves its invariants again for its own types, which takes a few seconds.
+- They're checked for the item types that this folder uses. The laws in proved.stet, on `get`, `last`, edits, panics, giving up and hovering, are for Int, and the one on allocating is for Text. A program that imports the package proves its invariants again for its own types, which takes a few seconds.
 - They see what a List holds, but not its capacity, its address or the time that a call takes.
 - The proof that calls don't panic is checked here, and isn't repeated in your program. So `stet add` and a release's report still count the package's guards, and its one call of `panic`, which no call reaches. A program can use the package under `must only panic explicitly` and `must terminate`, and rely there on the size after each call. But `must not panic` refuses `push`, `pop` and even reads such as `get`. `stet needs` lists one opt-out, `out_of_memory`, for the limit of 2^56.
 

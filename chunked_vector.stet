@@ -7,6 +7,7 @@ pub module
 
 import ./directory { Directory, list_with_room }
 import ./layout
+import ./slot_limit
 
 // It's unique so that it's never copied implicitly. That would be a long pause, and the copy's
 // lists would lose the room that was reserved in them. `clone` makes a copy on request.
@@ -282,7 +283,7 @@ simd fn ChunkedVector.prepare_push(edit self) -> Size {
     proof layout.whole_block(@tail_start, @tail_end)
 
     block_size = layout.block_size_at(@size)
-    new_end = Size.of(@size + block_size) else out_of_memory()
+    new_end = Size.of(@size + block_size) else slot_limit.give_up()
     next = @spare.take() else {
       @blocks_allocated += 1
       list_with_room<T>(block_size)

@@ -6,7 +6,9 @@
 must only panic explicitly
 
 import ./chunked_vector { ChunkedVector, Work, chunk_has_next_items, lost }
+import ./directory { list_with_room }
 import ./layout
+import ./slot_limit
 
 pub type Call = push | pop
 
@@ -22,6 +24,12 @@ pub fn make_call(edit vector: ChunkedVector<Int>, call: Call) {
   // The `must` line covers the guards, and this covers the package's one `panic`.
   claim lost never called
 
+  // Only a push at the limit of 2^56 slots gives up. No call hangs, or reserves far too much.
+  claim if call is :pop or old vector.size < 1 << 56 { slot_limit.give_up never called }
+  claim terminates
+  claim before list_with_room(capacity) { capacity <= 3 * (old vector.size).isqrt() + 16 }
+
+  proof layout.near_square_root(vector.size)
   match call {
     :push => vector.push(0)
     :pop => vector.pop()
