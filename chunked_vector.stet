@@ -31,13 +31,15 @@ pub unique type ChunkedVector<T: Owned> {
   blocks_allocated: Int = 1,
   blocks_released: Int = 0,
 }
+  // A pop above its limit finds an item in the tail. Importers can use a `where`, but not a claim.
+  where size == tail_start + tail.size and tail_start <= limits.pop_above
   claim @directory.is_on_schedule()
 
   // Each block is where the layout says, and none has outgrown the room that was reserved for it.
   claim layout.locate(@tail_start).block == @directory.size
     and layout.locate(@tail_start).offset == 0
   claim @tail_end == @tail_start + layout.block_size_at(@tail_start)
-  claim @size == @tail_start + @tail.size and @size <= @tail_end
+  claim @size <= @tail_end
   claim every index in 0..@tail_start { is_in_full_block(@directory, index) }
   claim every index in @tail_start..@tail_end {
     layout.locate(index).block == @directory.size
@@ -223,10 +225,17 @@ pub inline fn ChunkedVector.pop(edit self) -> ignorable T? {
     @slots() >= @size + 16
   }
 
-  // An importer's guards can't use the type's claims, so both answers have to be plain from here.
-  if @size == 0 { return none }
-  @size = if @size > @limits.pop_above { @size - 1 } else { @prepare_pop() }
-  some(@tail.pop() else lost())
+  @size = if @size > @limits.pop_above {
+    @size - 1
+  } else {
+    // An importer's guards can't use the type's claims, so both answers have to be plain from here.
+    if @size == 0 { return none }
+    new_size = @prepare_pop()
+    if @tail.is_empty() { lost() }
+    new_size
+  }
+
+  @tail.pop()
 }
 
 // Copies every item into a new vector, which has its own counters. It takes time in proportion to
