@@ -283,6 +283,7 @@ simd fn ChunkedVector.prepare_push(edit self) -> Size {
   claim result == @size + 1 and @size == old @size
   claim @has_items_of(old self, @size)
   claim @size < @tail_end and @directory.took_one_step(old @directory)
+  claim @directory.dates_its_rebuild(old @directory, @size)
   claim @blocks_allocated == old @blocks_allocated + Int(@size == (old self).slots())
   claim @slots() == max((old self).slots(), @tail_end)
   claim @tail_end == old @tail_end or @tail_start == @size
@@ -317,6 +318,7 @@ simd fn ChunkedVector.prepare_pop(edit self) -> Size {
   claim @has_items_of(old self, @size)
   claim @tail.size > Int(@spare is not none) and @rebuild_ends_within(@tail.size - 1)
   claim @directory.took_one_step(old @directory) and @blocks_allocated == old @blocks_allocated
+  claim @directory.dates_its_rebuild(old @directory, @size)
   claim @blocks_released
     == old @blocks_released + Int(old @tail.size == 1 and old @spare is not none)
   claim if @blocks_released == old @blocks_released {

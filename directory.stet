@@ -70,7 +70,7 @@ pub fn Directory.push(edit self, take block: List<T>, item_count: Size) {
   claim @size == old @size + 1 and @has_blocks_of(old self, old @size)
   claim identical(@block(old @size), block)
   claim @rebuilds == old @rebuilds + Int((old self).grows_on_push()) and not @shrinks_on_pop()
-  claim @built_at == if @rebuilds == old @rebuilds { old @built_at } else { item_count }
+  claim @dates_its_rebuild(old self, item_count)
   claim @rebuilds > old @rebuilds or @work_left() <= (old self).work_left()
 
   if @entries.size < @size { @previous.push(block) } else { @entries.push(block) }
@@ -90,7 +90,7 @@ pub fn Directory.pop(edit self, item_count: Size) -> List<T> {
   claim @rebuilds
     == old @rebuilds + Int((old self).shrinks_on_pop() or (old self).is_stranded(item_count))
   claim not @grows_on_push()
-  claim @built_at == if @rebuilds == old @rebuilds { old @built_at } else { item_count }
+  claim @dates_its_rebuild(old self, item_count)
   claim @rebuilds > old @rebuilds or @work_left() <= (old self).work_left()
 
   edit holder = if @entries.size < @size { @previous } else { @entries }
@@ -225,6 +225,11 @@ spec fn Directory.counts_its_work(self, before: Directory<T>) -> Bool {
       and @previous_capacity == before.capacity
       and @capacity != before.capacity
   }
+}
+
+// Whether `built_at` is the vector's size when the latest rebuild began.
+pub spec fn Directory.dates_its_rebuild(self, before: Directory<T>, item_count: Size) -> Bool {
+  @built_at == if @rebuilds == before.rebuilds { before.built_at } else { item_count }
 }
 
 // Whether the next push would leave the storage too full, and the next pop would leave it too
