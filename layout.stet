@@ -169,10 +169,7 @@ pub proof fn blocks_before(end: Size, longer: Size) {
 
   next_index(end - 1, end)
   without_bits(end - 1)
-  if longer > max(end, 256) {
-    later_index(end, longer - 1)
-    later_index(256, longer - 1)
-  }
+  if longer > max(end, 256) { later_index(end, longer - 1) }
 }
 
 // What locate works out, in ordinary arithmetic, and the range of block numbers that have each
