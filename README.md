@@ -43,7 +43,7 @@ Each call takes constant time, apart from `clone`, walking all the chunks, and d
 - Storing an item through `at`, `get`, `last` or `chunk_from` changes that item and no other, and leaves the size and the counters alone.
 - The chunks hold every item once, in order, and none is empty. A `for` over them ends. `chunk_from` gives the items from its index to the end of that block.
 - No push, pop or read panics, unless you give `at` or `chunk_from` a bad index, or a counter passes 2^63.
-- A push or a pop always ends, and never gives up while there's memory, unless it's a push onto 2^56 items. That one stops as if memory had run out. With n items, no list that a call reserves has over 3√n + 16 slots.
+- A push or a pop always ends, and only gives up if the allocator fails, or if it's a push onto 2^56 items. That one stops as if memory had run out. With n items, no block or directory that it reserves has over 3√n + 16 slots.
 - A push or a pop moves or clears at most 8 directory entries. The directory's lists grow and shrink by just the numbers that `work()` reports, and the directory's recorded capacity changes only in a rebuild that it counts. Whatever the order of calls, each rebuild finishes before the directory runs out of room.
 - An index always has the same block and offset, and no block or directory ever holds more than the capacity that's recorded for it.
 - With n items, `unused()` reports at most max(32, 4√n) item slots and 11√n + 8 directory slots, whether the vector is growing or shrinking. That its count of directory slots isn't too low is only tested.
@@ -55,10 +55,10 @@ Each call takes constant time, apart from `clone`, walking all the chunks, and d
 Where the proofs stop:
 - They're checked for the item types that this folder uses. The laws in proved.stet, on `get`, `last`, edits, panics, giving up and hovering, are for Int, and the one on allocating is for Text. A program that imports the package proves its invariants again for its own types, which takes a few seconds.
 - They see what a List holds, but not its capacity, its address or the time that a call takes.
-- The proof that calls don't panic is checked here, and isn't repeated in your program. So `stet add` and a release's report still count the package's guards, and its one call of `panic`, which no call reaches. A program can use the package under `must only panic explicitly` and `must terminate`, and rely there on the size after each call. But `must not panic` refuses `push`, `pop` and even reads such as `get`. `stet needs` lists one opt-out, `out_of_memory`, for the limit of 2^56.
+- The proof that calls don't panic is checked here, and isn't repeated in your program. So `stet add` and a release's report still count the package's guards, and its one call of `panic`, which no call reaches. That there's no second one is checked by test/importer.sh. A program can use the package under `must only panic explicitly` and `must terminate`, and rely there on the size after each call. But `must not panic` refuses `push`, `pop` and even reads such as `get`. `stet needs` lists one opt-out, `out_of_memory`, for the limit of 2^56.
 
 ## What's only tested
-- **That the counters match real memory, and that no block is reallocated.** test/heap.stet compares the heap with the counters after every call, in an optimized native build. It goes to 20 million Ints and back, and wanders up and down with bytes, wide records and items that own memory. It also grows clones, drops vectors, and grows 4,000 small ones side by side. A JavaScript build gives no such promise. It can't reserve room in the directory or in a block of Ints, so the engine may copy one as it grows.
+- **That the counters match real memory, and that no block is reallocated.** test/heap.stet compares the heap with the counters after every call, in an optimized native build. It goes to 20 million Ints and back, and wanders up and down with bytes, wide records and items that own memory. It also grows clones, drops vectors, and grows 4,000 small ones side by side. A JavaScript build gives no such promise, and the bound on copying doesn't hold there. It can't reserve room in the directory or in a block of Ints, so the engine may copy one as it grows.
 - **That a push or a pop of Ints asks for no memory but what the counters show.** tests/allocations.tests counts the bytes that each call asks for, up to 30 million items and back, even if it frees as many.
 - **That emptying a vector gives its memory back a little at a time.** On Linux, test/erasing.sh reads the resident memory as it erases recordings of up to 20 minutes, and drawn sessions of up to 1 GB. What's still to be given back has to stay under a limit that doesn't depend on the length.
 - **That a push or a pop does no other work that grows with the size.** By the runtime's own count of steps, the slowest is the same up to 300,000 items as up to 5,000.
@@ -98,6 +98,6 @@ Those slowest times include the machine's noise. `sh bench/callbacks.sh` leaves 
 
 The package bounds its own work, but not the allocator's or the system's. A push or a pop may allocate or free one block and one directory. Most of the recorder's callbacks take 1 or 2 µs. The slowest wait for the system to supply a fresh 2 MB page, or for the allocator to give memory back, and in some runs they take over 2 ms.
 
-The allocator gives back about 16 MB at a time, however long the recording is, or up to 96 MB once the heap has shrunk and grown again. That's slowest near the end of an erasing, since the heap's first 32 MB are in small pages. It only gives back the top of its heap, so anything else that your program allocated during a recording can hold back the blocks below it, until that's freed too.
+The allocator gives back about 16 MB at a time, however long the recording is, or up to 96 MB once the heap has shrunk and grown again. That's slowest near the end of an erasing, since the heap's first 32 MB are in small pages. It only gives back the top of its heap, so anything else that your program allocated during a recording can hold back the blocks below it, until that's freed too. A program that uses `tasks` has another allocator, which may keep the memory for longer, and there the slowest callback while erasing took about 0.1 ms.
 
 A List that grows waits for pages too, so measure on your own target. If your deadline allows no allocation at all, use a fixed buffer.
