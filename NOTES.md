@@ -15,11 +15,16 @@ None.
 9. Emptying a vector gives its memory back a little at a time, and not in a lump that grows with what it held.
 10. A push or a pop asks for memory only when the counters show a new block or a rebuild.
 11. A push never gives up while there's memory and the vector is below its limit of 2^56 slots.
+12. A call with a buffer does just what the same calls would do an item at a time, down to the counters, and touches nothing outside its range, in the vector or in the buffer. So the rules above hold for each item that it appends or takes.
+13. A call's work grows with the items that it handles, and never with the vector's length. It asks for no memory but what the counters show and what copies of the items own.
+14. Walking or editing a range shows me each of its items once, in order, and no other.
 
 ## Other rules
 - The first 256 items are in blocks of 16. After that, the size of a block doubles each time the index quadruples, so a chunk has at most 32 items up to index 1,023, and 64 up to 4,095.
 - There's no `reserve`, since room set aside in advance would break the limit on spare space.
 - Of two empty blocks, the later one is released. An emptied vector keeps its first block.
-- The directory shrinks as well as grows. It's also rebuilt when a pop crosses into an earlier block, if the vector is then at least 65,536 items shorter than when the last rebuild began. A rebuild only advances on a push or a pop, so a vector that's left alone partway through one keeps both directories, and counts both as unused slots.
+- The directory shrinks as well as grows. It's also rebuilt when a pop crosses into an earlier block, if the vector is then at least 65,536 items shorter than when the last rebuild began. A rebuild only advances on a push or a pop, or by as much for each item that's appended or taken, so a vector that's left alone partway through one keeps both directories, and counts both as unused slots.
 - A new vector's counters show its first block as allocated, and no rebuild. A clone's counters are those of a new vector that was pushed the same items.
 - `entries_moved` counts only a rebuild's moves, and not the one entry that's added or removed when a push or a pop crosses into another block.
+- A bad start or end is refused before anything is changed.
+- If the closure that edits a range fails, the editing stops there and passes the failure on. What it had changed stays changed.
