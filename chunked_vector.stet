@@ -151,18 +151,28 @@ internal fn lost() -> never { panic("an item isn't where the layout says") }
 
 // Goes through the items in order, as one slice for each block. No slice is empty.
 pub fn ChunkedVector.chunks(self) -> Chunks<T> {
-  claim result.index == 0 and identical(result.vector, self)
+  claim result.index == 0 and result.end == @size and identical(result.vector, self)
 
-  Chunks { vector: self, index: 0 }
+  Chunks { vector: self, index: 0, end: @size }
 }
 
-pub type Chunks<T: Owned> { vector: read ChunkedVector<T>, index: Size }
-  claim @index <= @vector.size
+// Like `chunks`, but for the items from `start` up to `end`, so its first and last slices may be
+// cut short. It panics unless that range is inside the vector.
+pub fn ChunkedVector.chunks_in(self, start: Int, end: Int) -> Chunks<T> {
+  require 0 <= start <= end <= @size
+  claim result.index == start and result.end == end and identical(result.vector, self)
+
+  Chunks { vector: self, index: start, end }
+}
+
+pub type Chunks<T: Owned> { vector: read ChunkedVector<T>, index: Size, end: Size }
+  claim @index <= @end <= @vector.size
 
 pub Chunks<T> is Iterator {
   fn next(edit self) -> [T]? {
-    // Each chunk carries on where the last one ended, and they stop only at the vector's end.
-    claim (result is none) == (old @index == @vector.size) and identical(@vector, old @vector)
+    // Each chunk carries on where the last one ended, and they stop only at the range's end.
+    claim (result is none) == (old @index == @end)
+    claim @end == old @end and identical(@vector, old @vector)
     claim if result is some(items) {
       items.size > 0
         and @index == old @index + items.size
@@ -171,12 +181,12 @@ pub Chunks<T> is Iterator {
 
     // From this, an importer's `stet check` sees that a `for` ends. It doesn't read the type's
     // claims, so it needs the test below, though that's proved never to fail.
-    claim result is none or old @index < @index <= @vector.size
+    claim result is none or old @index < @index <= @end
 
-    if @index == @vector.size { return none }
+    if @index == @end { return none }
     proof chunk_has_next_items(@vector, @index)
-    chunk = @vector.chunk_from(@index)
-    if not (0 < chunk.size <= @vector.size - @index) { never }
+    chunk = @vector.chunk_from(@index).first_items(@end - @index)
+    if not (0 < chunk.size <= @end - @index) { never }
     @index += chunk.size
     chunk
   }
