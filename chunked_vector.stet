@@ -192,6 +192,26 @@ pub Chunks<T> is Iterator {
   }
 }
 
+// Calls `change` with each slice that `chunks_in` would give, which it can change in place, and
+// with the index of that slice's first item. If `change` fails, the rest of the range is left
+// alone.
+pub fn ChunkedVector.edit_chunks_in<T: Owned, E>(
+  edit self,
+  start: Int,
+  end: Int,
+  change: fn(Int, edit [T]) fails E,
+) fails E {
+  require 0 <= start <= end <= @size
+  claim @size == old @size
+
+  var index = start
+  while index < end {
+    edit chunk = @chunk_from(index).first_items(end - index)
+    change(index, edit chunk)
+    index += chunk.size
+  }
+}
+
 // Adds an item at the end.
 pub inline fn ChunkedVector.push(edit self, take item: T) {
   // Here and below, the size has a claim to itself, since an importer's guards only use short ones.

@@ -1,5 +1,5 @@
 // Examples of the calls that work on a buffer or a range.
-import chunked_vector { ChunkedVector }
+import chunked_vector { ChunkedVector, Unused, Work }
 import sim
 import tasks
 
@@ -9,6 +9,22 @@ fn thousand() -> ChunkedVector<Int> {
   var vector = ChunkedVector<Int>.new()
   for n in 0..1000 { vector.push(n) }
   vector
+}
+
+fn items_of(vector: ChunkedVector<Int>) -> List<Int> {
+  List.filled_by(vector.size, index => vector.at(index))
+}
+
+fn has_first_counters(vector: ChunkedVector<Int>) -> Bool {
+  work = Work {
+    blocks_allocated: 40,
+    blocks_released: 0,
+    rebuilds: 5,
+    entries_moved: 82,
+    entries_cleared: 82,
+  }
+
+  vector.work() == work and vector.unused() == Unused { item_slots: 24, directory_slots: 25 }
 }
 
 fn expect_bad_index(call: fn(edit ChunkedVector<Int>)) {
@@ -34,11 +50,51 @@ test "walking a range gives a slice for each block, cut to the range" {
 
 test "an empty range has no slice" {
   index = each(0, 256, 300, 1000)
-  vector = thousand()
-  expect vector.chunks_in(index, index).count() == 0
+  var vector = thousand(), slices = 0
+  vector.edit_chunks_in(index, index, (_, edit _chunk) => slices += 1)
+  expect vector.chunks_in(index, index).count() == 0 and slices == 0
 }
 
 test "a range outside the vector can't be walked" {
   (start, end) = bad_range()
   expect_bad_index((edit vector) => { _ = vector.chunks_in(start, end) })
+}
+
+test "a range outside the vector can't be edited" {
+  (start, end) = bad_range()
+  expect_bad_index((edit vector) => vector.edit_chunks_in(start, end, (_, edit _chunk) => {}))
+}
+
+test "editing a range gives each slice with its index, and changes nothing else" {
+  var vector = thousand(), indexes = List<Int>()
+  vector.edit_chunks_in(250, 330, (index, edit chunk) => {
+    indexes.push(index)
+    for edit item in chunk { item *= 2 }
+  })
+
+  expect indexes == [250, 256, 288, 320] and has_first_counters(vector)
+  expect items_of(vector)
+    == numbers(0, 250) + numbers(250, 330).map(n => 2 * n) + numbers(330, 1000)
+}
+
+type Clipped { index: Int }
+
+test "editing stops at the slice that fails" {
+  var vector = thousand()
+  expect vector.edit_chunks_in(250, 330, (index, edit chunk) => {
+    if index > 256 { fail Clipped { index } }
+    chunk.fill(0)
+  }) fails Clipped { index: 288 }
+
+  expect items_of(vector) == numbers(0, 250) + List.filled(38, 0) + numbers(288, 1000)
+}
+
+unique type Ticket { number: Int }
+
+test "items that can't be copied can be walked and edited" {
+  var vector = ChunkedVector<Ticket>.new()
+  for number in 0..40 { vector.push(Ticket { number }) }
+  vector.edit_chunks_in(15, 17, (_, edit chunk) => chunk[0] = Ticket { number: -1 })
+  expect vector.chunks_in(14, 18).map(chunk => chunk.map(ticket => ticket.number))
+    == [[14, -1], [-1, 17]]
 }
