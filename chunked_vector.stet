@@ -212,6 +212,29 @@ pub fn ChunkedVector.edit_chunks_in<T: Owned, E>(
   }
 }
 
+// Copies items from `start` on to the front of a buffer, until that's full or the vector ends, and
+// returns how many. It panics unless `start` is from 0 to the size.
+pub fn ChunkedVector.read_into<T: Owned + Copy>(self, start: Int, edit buffer: [T]) -> Size {
+  require 0 <= start <= @size
+  claim result == min(buffer.size, @size - start)
+
+  count = min(buffer.size, @size - start)
+  var done = 0
+  for chunk in @chunks_in(start, start + count) {
+    copy_items(chunk, edit buffer[done..done + chunk.size])
+    done += chunk.size
+  }
+
+  count
+}
+
+// A slice's own `copy_from` only takes plain items.
+fn copy_items<T: Owned + Copy>(source: [T], edit target: [T]) {
+  require source.size == target.size
+
+  for offset, item in source { target[offset] = item }
+}
+
 // Adds an item at the end.
 pub inline fn ChunkedVector.push(edit self, take item: T) {
   // Here and below, the size has a claim to itself, since an importer's guards only use short ones.

@@ -98,3 +98,29 @@ test "items that can't be copied can be walked and edited" {
   expect vector.chunks_in(14, 18).map(chunk => chunk.map(ticket => ticket.number))
     == [[14, -1], [-1, 17]]
 }
+
+test "reading fills a buffer, or as much of its front as the vector has items for" {
+  vector = thousand()
+  var ten = List.filled(10, -1), eight = List.filled(8, -1)
+  expect vector.read_into(250, edit ten) == 10 and ten == numbers(250, 260)
+  expect vector.read_into(995, edit eight) == 5 and eight == [995, 996, 997, 998, 999, -1, -1, -1]
+  expect vector.read_into(1000, edit ten) == 0 and ten == numbers(250, 260)
+}
+
+test "a buffer can be an array, or part of a list" {
+  vector = thousand()
+  var array = [0; 3], list = List.filled(5, -1)
+  expect vector.read_into(15, edit array) == 3 and array == [15, 16, 17]
+  expect vector.read_into(15, edit list[1..3]) == 2 and list == [-1, 15, 16, -1, -1]
+}
+
+fn bad_start() -> Int { each(Int.min_value(), -1, 1001, Int.max_value()) }
+
+test "reading can't start outside the vector, even into an empty buffer" {
+  start = bad_start()
+  size = each(0, 8)
+  expect_bad_index((edit vector) => {
+    var buffer = List.filled(size, -1)
+    _ = vector.read_into(start, edit buffer)
+  })
+}
