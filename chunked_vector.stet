@@ -291,6 +291,24 @@ pub inline fn ChunkedVector.pop(edit self) -> ignorable T? {
   @tail.pop()
 }
 
+// Adds a copy of each item at the end, just as pushing them one at a time would.
+pub fn ChunkedVector.append<T: Owned + Copy>(edit self, items: [T]) {
+  claim @size == old @size + items.size
+
+  var done = 0
+  while done < items.size {
+    count = min(items.size - done, @limits.push_below - @size)
+    if count > 0 {
+      @tail.extend(items[done..done + count])
+      @size += count
+      done += count
+    } else {
+      @push(items[done])
+      done += 1
+    }
+  }
+}
+
 // Copies every item into a new vector, which has its own counters. It takes time in proportion to
 // the size.
 pub fn ChunkedVector.clone<T: Owned + Copy>(self) -> ChunkedVector<T> {

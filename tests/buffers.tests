@@ -7,7 +7,7 @@ fn numbers(start: Int, end: Int) -> List<Int> { List.filled_by(end - start, n =>
 
 fn thousand() -> ChunkedVector<Int> {
   var vector = ChunkedVector<Int>.new()
-  for n in 0..1000 { vector.push(n) }
+  vector.append(numbers(0, 1000))
   vector
 }
 
@@ -123,4 +123,11 @@ test "reading can't start outside the vector, even into an empty buffer" {
     var buffer = List.filled(size, -1)
     _ = vector.read_into(start, edit buffer)
   })
+}
+
+test "appending a buffer adds its items in order, and appending an empty one changes nothing" {
+  var vector = thousand()
+  expect items_of(vector) == numbers(0, 1000) and has_first_counters(vector)
+  vector.append([])
+  expect items_of(vector) == numbers(0, 1000) and has_first_counters(vector)
 }

@@ -1,0 +1,112 @@
+// Checks that a call with a buffer or a range does what the same calls do an item at a time.
+import chunked_vector { ChunkedVector }
+
+// One vector is given whole buffers, and the other single items. Each item that's made is new, so
+// one that's in the wrong place is noticed.
+type Pair<T: Owned> {
+  whole: ChunkedVector<T>,
+  single: ChunkedVector<T>,
+  make: fn(Int) -> T,
+  made: Int = 0,
+}
+
+fn make_int(n: Int) -> Int { n }
+fn make_text(n: Int) -> Text { "item {n}" }
+
+fn Pair.new(take make: fn(Int) -> T) -> Pair<T> {
+  Pair { whole: ChunkedVector.new(), single: ChunkedVector.new(), make }
+}
+
+fn Pair.new_items(edit self, count: Int) -> List<T> {
+  @made += count
+  List.filled_by(count, n => @make(@made - n))
+}
+
+fn Pair.compare_counters(self) {
+  expect @whole.size == @single.size
+  expect @whole.work() == @single.work() and @whole.unused() == @single.unused()
+}
+
+fn Pair.compare_items<T: Owned + Equal>(self) {
+  for index in 0..@single.size { expect @whole.at(index) == @single.at(index) }
+}
+
+fn Pair.append<T: Owned + Copy>(edit self, count: Int) {
+  items = @new_items(count)
+  @whole.append(items)
+  for item in items { @single.push(item) }
+  @compare_counters()
+}
+
+fn Pair.read<T: Owned + Copy + Equal>(edit self, start: Int, count: Int) {
+  var buffer = @new_items(count)
+  var expected = copy buffer, found = 0
+  for offset in 0..count {
+    expected[offset] = @single.get(start + offset) else break
+    found += 1
+  }
+
+  expect @whole.read_into(start, edit buffer) == found and buffer == expected
+  @compare_counters()
+}
+
+// Walks a range, and then replaces its items. Both have to give the same slices.
+fn Pair.walk_and_edit<T: Owned + Copy + Equal>(edit self, start: Int, end: Int) {
+  var expected = List<(Int, List<T>)>(), at = start
+  while at < end {
+    chunk = @single.chunk_from(at).first_items(end - at)
+    expected.push((at, copy chunk))
+    at += chunk.size
+  }
+
+  expect @whole.chunks_in(start, end).map(chunk => copy chunk) == expected.map(seen => seen.1)
+
+  items = @new_items(end - start)
+  var edited = List<(Int, List<T>)>()
+  @whole.edit_chunks_in(start, end, (index, edit chunk) => {
+    edited.push((index, copy chunk))
+    for offset, edit item in chunk { item = items[index + offset - start] }
+  })
+
+  for offset, item in items { @single.at(start + offset) = item }
+  expect edited == expected
+  @compare_counters()
+}
+
+// A count can span many blocks. A start is taken modulo the number of valid ones.
+type Count = Int where 0 <= it <= 600
+type Step = append(Count) | pop(Count) | read(u16, Count) | range(u16, Count)
+
+fn Pair.run<T: Owned + Copy + Equal>(edit self, step: Step) {
+  size = @single.size
+  match step {
+    :append(count) => @append(count)
+    :pop(count) => for _ in 0..count { expect @whole.pop() == @single.pop() }
+    :read(start, count) => @read(start % (size + 1), count)
+    :range(seed, count) => {
+      start = seed % (size + 1)
+      @walk_and_edit(start, min(start + count, size))
+    }
+  }
+
+  @compare_items()
+}
+
+test "they agree on numbers, whatever the calls" (steps: List<Step>) {
+  var pair = Pair.new(make_int)
+  for step in steps { pair.run(step) }
+}
+
+test "they agree on items that own memory, whatever the calls" (steps: List<Step>) {
+  var pair = Pair.new(make_text)
+  for step in steps { pair.run(step) }
+}
+
+test "they agree at each moment of a rebuild" {
+  var pair = Pair.new(make_int)
+  for size in 1..1200 {
+    pair.append(1)
+    pair.read(0, size + 1)
+    pair.walk_and_edit(size / 3, size)
+  }
+}
