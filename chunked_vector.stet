@@ -309,6 +309,33 @@ pub fn ChunkedVector.append<T: Owned + Copy>(edit self, items: [T]) {
   }
 }
 
+// Removes as many items from the end as a buffer holds, or all of them if there are fewer, and
+// returns how many. They go to the front of the buffer in the vector's order, so appending them
+// puts them back. The vector is left just as that many pops would leave it.
+pub fn ChunkedVector.take_into<T: Owned + Copy>(edit self, edit buffer: [T]) -> Size {
+  claim result == min(buffer.size, old @size) and @size == old @size - result
+
+  start = max(@size - buffer.size, 0)
+  count = @read_into(start, edit buffer)
+  @truncate(start)
+  count
+}
+
+// Pops items until this many are left.
+fn ChunkedVector.truncate(edit self, size: Size) {
+  require size <= @size
+  claim @size == size
+
+  while @size > size {
+    if @size > @limits.pop_above {
+      @size = max(size, @limits.pop_above)
+      @tail.truncate(@size - @tail_start)
+    } else {
+      _ = @pop()
+    }
+  }
+}
+
 // Copies every item into a new vector, which has its own counters. It takes time in proportion to
 // the size.
 pub fn ChunkedVector.clone<T: Owned + Copy>(self) -> ChunkedVector<T> {

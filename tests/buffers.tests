@@ -131,3 +131,21 @@ test "appending a buffer adds its items in order, and appending an empty one cha
   vector.append([])
   expect items_of(vector) == numbers(0, 1000) and has_first_counters(vector)
 }
+
+test "taking gives the last items in order, or all of them if there are too few" {
+  var vector = thousand(), small = List.filled(100, -1), large = List.filled(1000, -1)
+  expect vector.take_into(edit small) == 100 and small == numbers(900, 1000)
+  expect items_of(vector) == numbers(0, 900)
+  expect vector.work().blocks_released == 2 and vector.unused().item_slots == 60
+
+  expect vector.take_into(edit large) == 900 and large == numbers(0, 900) + List.filled(100, -1)
+  expect vector.is_empty() and vector.work().blocks_released == 39
+  expect vector.unused() == Unused { item_slots: 16, directory_slots: 8 }
+  expect vector.take_into(edit small) == 0 and small == numbers(900, 1000)
+}
+
+test "taking or reading into an empty buffer changes nothing" {
+  var vector = thousand(), empty = List<Int>()
+  expect vector.take_into(edit empty) == 0 and vector.read_into(each(0, 250, 1000), edit empty) == 0
+  expect items_of(vector) == numbers(0, 1000) and has_first_counters(vector)
+}

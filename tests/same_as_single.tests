@@ -38,6 +38,15 @@ fn Pair.append<T: Owned + Copy>(edit self, count: Int) {
   @compare_counters()
 }
 
+fn Pair.take_end<T: Owned + Copy + Equal>(edit self, count: Int) {
+  var buffer = @new_items(count)
+  var expected = copy buffer
+  found = min(count, @single.size)
+  for offset in reverse 0..found { expected[offset] = @single.pop() else never }
+  expect @whole.take_into(edit buffer) == found and buffer == expected
+  @compare_counters()
+}
+
 fn Pair.read<T: Owned + Copy + Equal>(edit self, start: Int, count: Int) {
   var buffer = @new_items(count)
   var expected = copy buffer, found = 0
@@ -75,12 +84,13 @@ fn Pair.walk_and_edit<T: Owned + Copy + Equal>(edit self, start: Int, end: Int) 
 
 // A count can span many blocks. A start is taken modulo the number of valid ones.
 type Count = Int where 0 <= it <= 600
-type Step = append(Count) | pop(Count) | read(u16, Count) | range(u16, Count)
+type Step = append(Count) | take_end(Count) | pop(Count) | read(u16, Count) | range(u16, Count)
 
 fn Pair.run<T: Owned + Copy + Equal>(edit self, step: Step) {
   size = @single.size
   match step {
     :append(count) => @append(count)
+    :take_end(count) => @take_end(count)
     :pop(count) => for _ in 0..count { expect @whole.pop() == @single.pop() }
     :read(start, count) => @read(start % (size + 1), count)
     :range(seed, count) => {
@@ -104,9 +114,29 @@ test "they agree on items that own memory, whatever the calls" (steps: List<Step
 
 test "they agree at each moment of a rebuild" {
   var pair = Pair.new(make_int)
-  for size in 1..1200 {
-    pair.append(1)
+  for distance in -1200..=1200 {
+    if distance <= 0 { pair.append(1) } else { pair.take_end(1) }
+    size = pair.single.size
     pair.read(0, size + 1)
     pair.walk_and_edit(size / 3, size)
+  }
+}
+
+test "they agree if the vector turns around at every size" {
+  swing = each(2, 17, 100)
+  var pair = Pair.new(make_int)
+  for distance in -2500..=2500 {
+    pair.append(swing + Int(distance <= 0))
+    pair.take_end(swing + Int(distance > 0))
+  }
+}
+
+test "they agree on a vector that's long enough to be rebuilt for the items that it loses" {
+  count = each(441, 70_000)
+  var pair = Pair.new(make_int)
+  for size in [300_000, 150_000, 200_000, 0] {
+    while pair.single.size < size { pair.append(count) }
+    while pair.single.size > size { pair.take_end(count) }
+    pair.compare_items()
   }
 }
