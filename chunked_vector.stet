@@ -309,6 +309,20 @@ pub fn ChunkedVector.append<T: Owned + Copy>(edit self, items: [T]) {
   }
 }
 
+// Stores a copy of each item from `start` on, and appends those that run past the end. It panics
+// unless `start` is from 0 to the size.
+pub fn ChunkedVector.overwrite<T: Owned + Copy>(edit self, start: Int, items: [T]) {
+  require 0 <= start <= @size
+  claim @size == max(old @size, start + items.size)
+
+  inside = min(items.size, @size - start)
+  @edit_chunks_in(start, start + inside, (index, edit chunk) => {
+    copy_items(items[index - start..][..chunk.size], edit chunk)
+  })
+
+  @append(items[inside..])
+}
+
 // Removes as many items from the end as a buffer holds, or all of them if there are fewer, and
 // returns how many. They go to the front of the buffer in the vector's order, so appending them
 // puts them back. The vector is left just as that many pops would leave it.

@@ -149,3 +149,33 @@ test "taking or reading into an empty buffer changes nothing" {
   expect vector.take_into(edit empty) == 0 and vector.read_into(each(0, 250, 1000), edit empty) == 0
   expect items_of(vector) == numbers(0, 1000) and has_first_counters(vector)
 }
+
+test "overwriting stores a buffer's items, and appends what runs past the end" {
+  var vector = thousand()
+  vector.overwrite(14, [-1, -2, -3, -4])
+  punched = numbers(0, 14) + [-1, -2, -3, -4] + numbers(18, 1000)
+  expect items_of(vector) == punched and has_first_counters(vector)
+
+  vector.overwrite(990, numbers(5000, 5100))
+  expect vector.size == 1090 and items_of(vector) == punched[..990] + numbers(5000, 5100)
+  expect vector.work().blocks_allocated == 42 and vector.unused().item_slots == 62
+}
+
+test "overwriting with an empty buffer changes nothing" {
+  var vector = thousand()
+  vector.overwrite(each(0, 250, 1000), [])
+  expect items_of(vector) == numbers(0, 1000) and has_first_counters(vector)
+}
+
+test "overwriting can't start outside the vector, even with an empty buffer" {
+  start = bad_start()
+  size = each(0, 8)
+  expect_bad_index((edit vector) => vector.overwrite(start, numbers(0, size)))
+}
+
+test "overwriting can't start past the end that an earlier overwrite left" {
+  expect_bad_index((edit vector) => {
+    vector.overwrite(990, numbers(5000, 5100))
+    vector.overwrite(1091, [0])
+  })
+}

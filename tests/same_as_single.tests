@@ -59,6 +59,16 @@ fn Pair.read<T: Owned + Copy + Equal>(edit self, start: Int, count: Int) {
   @compare_counters()
 }
 
+fn Pair.overwrite<T: Owned + Copy>(edit self, start: Int, count: Int) {
+  items = @new_items(count)
+  @whole.overwrite(start, items)
+  for offset, item in items {
+    if edit @single.get(start + offset) is some(place) { place = item } else { @single.push(item) }
+  }
+
+  @compare_counters()
+}
+
 // Walks a range, and then replaces its items. Both have to give the same slices.
 fn Pair.walk_and_edit<T: Owned + Copy + Equal>(edit self, start: Int, end: Int) {
   var expected = List<(Int, List<T>)>(), at = start
@@ -84,7 +94,14 @@ fn Pair.walk_and_edit<T: Owned + Copy + Equal>(edit self, start: Int, end: Int) 
 
 // A count can span many blocks. A start is taken modulo the number of valid ones.
 type Count = Int where 0 <= it <= 600
-type Step = append(Count) | take_end(Count) | pop(Count) | read(u16, Count) | range(u16, Count)
+
+type Step =
+  | append(Count)
+  | take_end(Count)
+  | pop(Count)
+  | read(u16, Count)
+  | overwrite(u16, Count)
+  | range(u16, Count)
 
 fn Pair.run<T: Owned + Copy + Equal>(edit self, step: Step) {
   size = @single.size
@@ -93,6 +110,7 @@ fn Pair.run<T: Owned + Copy + Equal>(edit self, step: Step) {
     :take_end(count) => @take_end(count)
     :pop(count) => for _ in 0..count { expect @whole.pop() == @single.pop() }
     :read(start, count) => @read(start % (size + 1), count)
+    :overwrite(start, count) => @overwrite(start % (size + 1), count)
     :range(seed, count) => {
       start = seed % (size + 1)
       @walk_and_edit(start, min(start + count, size))
@@ -118,6 +136,7 @@ test "they agree at each moment of a rebuild" {
     if distance <= 0 { pair.append(1) } else { pair.take_end(1) }
     size = pair.single.size
     pair.read(0, size + 1)
+    pair.overwrite(size / 4, size / 2)
     pair.walk_and_edit(size / 3, size)
   }
 }
