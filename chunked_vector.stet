@@ -217,10 +217,17 @@ pub fn ChunkedVector.edit_chunks_in<T: Owned, E>(
 pub fn ChunkedVector.read_into<T: Owned + Copy>(self, start: Int, edit buffer: [T]) -> Size {
   require 0 <= start <= @size
   claim result == min(buffer.size, @size - start)
+  claim every offset in 0..result { identical(buffer[offset], @at(start + offset)) }
+  claim every offset in result..buffer.size { identical(buffer[offset], (old buffer)[offset]) }
 
   count = min(buffer.size, @size - start)
   var done = 0
   for chunk in @chunks_in(start, start + count) {
+    invariant _rest.index == start + done and _rest.end == start + count and 0 <= done <= count
+    invariant identical(_rest.vector, self)
+    invariant every offset in 0..done { identical(buffer[offset], @at(start + offset)) }
+    invariant every offset in done..buffer.size { identical(buffer[offset], (old buffer)[offset]) }
+
     copy_items(chunk, edit buffer[done..done + chunk.size])
     done += chunk.size
   }
@@ -231,6 +238,7 @@ pub fn ChunkedVector.read_into<T: Owned + Copy>(self, start: Int, edit buffer: [
 // A slice's own `copy_from` only takes plain items.
 fn copy_items<T: Owned + Copy>(source: [T], edit target: [T]) {
   require source.size == target.size
+  claim identical(target, source)
 
   for offset, item in source { target[offset] = item }
 }
@@ -294,11 +302,25 @@ pub inline fn ChunkedVector.pop(edit self) -> ignorable T? {
 // Adds a copy of each item at the end, just as pushing them one at a time would.
 pub fn ChunkedVector.append<T: Owned + Copy>(edit self, items: [T]) {
   claim @size == old @size + items.size
+  claim @has_items_of(old self, old @size)
+  claim every offset, item in items { identical(@at(old @size + offset), item) }
+  claim same as ChunkedVector.push_each
 
   var done = 0
   while done < items.size {
+    invariant 0 <= done <= items.size and @size == old @size + done
+    invariant @has_items_of(old self, old @size)
+    invariant every offset in 0..done { identical(@at(old @size + offset), items[offset]) }
+    invariant identical(self, ChunkedVector<T>.push_each.after(done).self)
+
+    // The pushes below the limit would only add to the tail, so they're done together.
     count = min(items.size - done, @limits.push_below - @size)
     if count > 0 {
+      prove every pushes in done..done + count + 1 {
+        ChunkedVector<T>.push_each.after(pushes).self
+          .only_changed_tail(self, @tail + items[done..pushes])
+      }
+
       @tail.extend(items[done..done + count])
       @size += count
       done += count
@@ -328,26 +350,33 @@ pub fn ChunkedVector.overwrite<T: Owned + Copy>(edit self, start: Int, items: [T
 // puts them back. The vector is left just as that many pops would leave it.
 pub fn ChunkedVector.take_into<T: Owned + Copy>(edit self, edit buffer: [T]) -> Size {
   claim result == min(buffer.size, old @size) and @size == old @size - result
+  claim @has_items_of(old self, @size)
+  claim every offset in 0..result { identical(buffer[offset], (old self).at(@size + offset)) }
+  claim every offset in result..buffer.size { identical(buffer[offset], (old buffer)[offset]) }
+  claim same as ChunkedVector.pop_each except [buffer]
 
   start = max(@size - buffer.size, 0)
   count = @read_into(start, edit buffer)
-  @truncate(start)
-  count
-}
+  while @size > start {
+    invariant start <= @size <= old @size and @has_items_of(old self, @size)
+    invariant identical(self, ChunkedVector<T>.pop_each.after(old @size - @size).self)
 
-// Pops items until this many are left.
-fn ChunkedVector.truncate(edit self, size: Size) {
-  require size <= @size
-  claim @size == size
-
-  while @size > size {
+    // The pops above the limit would only shorten the tail, so they're done together.
     if @size > @limits.pop_above {
-      @size = max(size, @limits.pop_above)
-      @tail.truncate(@size - @tail_start)
+      new_size = max(start, @limits.pop_above)
+      prove every pops in old @size - @size..old @size - new_size + 1 {
+        ChunkedVector<T>.pop_each.after(pops).self
+          .only_changed_tail(self, @tail[..old @size - pops - @tail_start])
+      }
+
+      @tail.truncate(new_size - @tail_start)
+      @size = new_size
     } else {
       _ = @pop()
     }
   }
+
+  count
 }
 
 // Copies every item into a new vector, which has its own counters. It takes time in proportion to
@@ -478,6 +507,32 @@ fn limits_for<T: Owned>(
 }
 
 // The claims above are written in terms of these definitions.
+
+// What `append` and `take_into` are proved to do. Nothing calls these.
+fn ChunkedVector.push_each<T: Owned + Copy>(edit self, items: [T]) {
+  for item in items { @push(item) }
+}
+
+fn ChunkedVector.pop_each<T: Owned + Copy>(edit self, edit buffer: [T]) -> Size {
+  count = min(buffer.size, @size)
+  for offset in reverse 0..count {
+    if @pop() is some(item) { buffer[offset] = item }
+  }
+
+  count
+}
+
+// Whether a vector is just like another, apart from having these items in its tail.
+spec fn ChunkedVector.only_changed_tail(self, before: ChunkedVector<T>, tail: [T]) -> Bool {
+  identical(@tail[..], tail)
+    and @limits == before.limits
+    and @tail_start == before.tail_start
+    and @tail_end == before.tail_end
+    and identical(@directory, before.directory)
+    and identical(@spare, before.spare)
+    and @blocks_allocated == before.blocks_allocated
+    and @blocks_released == before.blocks_released
+}
 
 // Whether both vectors have the same item at each of the first `count` indexes.
 pub spec fn ChunkedVector.has_items_of(self, before: ChunkedVector<T>, count: Int) -> Bool {
