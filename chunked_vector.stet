@@ -179,6 +179,11 @@ pub Chunks<T> is Iterator {
         and every offset, item in items { identical(item, @vector.at(old @index + offset)) }
     }
 
+    // It runs to the end of its block, unless the range ends first.
+    claim if result is some(items) {
+      items.size == min(@vector.chunk_from(old @index).size, @end - old @index)
+    }
+
     // From this, an importer's `stet check` sees that a `for` ends. It doesn't read the type's
     // claims, so it needs the test below, though that's proved never to fail.
     claim result is none or old @index < @index <= @end
@@ -203,11 +208,20 @@ pub fn ChunkedVector.edit_chunks_in<T: Owned, E>(
 ) fails E {
   require 0 <= start <= end <= @size
   claim @size == old @size
+  claim @work() == (old self).work() and @unused() == (old self).unused()
+  claim @has_items_outside(old self, start, end)
 
   var index = start
   while index < end {
+    invariant start <= index <= end and @size == old @size
+    invariant @work() == (old self).work() and @unused() == (old self).unused()
+    invariant @has_items_outside(old self, start, index)
+
+    proof chunk_has_next_items(self, index)
+    proof layout.rest_has_its_own_slots(index)
     edit chunk = @chunk_from(index).first_items(end - index)
     change(index, edit chunk)
+    proof chunk_has_next_items(self, index)
     index += chunk.size
   }
 }
@@ -250,6 +264,7 @@ pub inline fn ChunkedVector.push(edit self, take item: T) {
   claim @has_items_of(old self, old @size)
   claim identical(@at(old @size), item)
   claim @directory.took_one_step(old @directory)
+  claim if old @size < 1 << 56 { slot_limit.give_up never called }
 
   // A block is allocated only if there's no unused slot, and none is released.
   claim @blocks_allocated == old @blocks_allocated + Int(old @size == (old self).slots())
@@ -306,12 +321,17 @@ pub fn ChunkedVector.append<T: Owned + Copy>(edit self, items: [T]) {
   claim every offset, item in items { identical(@at(old @size + offset), item) }
   claim same as ChunkedVector.push_each
 
+  // Without this and push's own, the same law in proved.stet takes a minute to prove.
+  claim if old @size + items.size <= 1 << 56 { slot_limit.give_up never called }
+
   var done = 0
   while done < items.size {
     invariant 0 <= done <= items.size and @size == old @size + done
     invariant @has_items_of(old self, old @size)
     invariant every offset in 0..done { identical(@at(old @size + offset), items[offset]) }
     invariant identical(self, ChunkedVector<T>.push_each.after(done).self)
+
+    spec before = self
 
     // The pushes below the limit would only add to the tail, so they're done together.
     count = min(items.size - done, @limits.push_below - @size)
@@ -328,6 +348,8 @@ pub fn ChunkedVector.append<T: Owned + Copy>(edit self, items: [T]) {
       @push(items[done])
       done += 1
     }
+
+    proof still_has_items(old self, before, self)
   }
 }
 
@@ -336,11 +358,29 @@ pub fn ChunkedVector.append<T: Owned + Copy>(edit self, items: [T]) {
 pub fn ChunkedVector.overwrite<T: Owned + Copy>(edit self, start: Int, items: [T]) {
   require 0 <= start <= @size
   claim @size == max(old @size, start + items.size)
+  claim every offset, item in items { identical(@at(start + offset), item) }
+  claim @has_items_outside(old self, start, start + items.size)
+  claim if @size == old @size {
+    @work() == (old self).work() and @unused() == (old self).unused()
+  }
 
+  // This doesn't use edit_chunks_in, since an importer's `stet check` would report the range of
+  // `items` in its closure as unproved.
   inside = min(items.size, @size - start)
-  @edit_chunks_in(start, start + inside, (index, edit chunk) => {
-    copy_items(items[index - start..][..chunk.size], edit chunk)
-  })
+  var done = 0
+  while done < inside {
+    invariant 0 <= done <= inside and @size == old @size
+    invariant @work() == (old self).work() and @unused() == (old self).unused()
+    invariant @has_items_outside(old self, start, start + done)
+    invariant every offset in 0..done { identical(@at(start + offset), items[offset]) }
+
+    proof chunk_has_next_items(self, start + done)
+    proof layout.rest_has_its_own_slots(start + done)
+    edit chunk = @chunk_from(start + done).first_items(inside - done)
+    copy_items(items[done..done + chunk.size], edit chunk)
+    proof chunk_has_next_items(self, start + done)
+    done += chunk.size
+  }
 
   @append(items[inside..])
 }
@@ -541,6 +581,18 @@ pub spec fn ChunkedVector.has_items_of(self, before: ChunkedVector<T>, count: In
     and every index in 0..count { identical(@at(index), before.at(index)) }
 }
 
+// Whether a vector still has all of another's items, apart from those from `start` up to `end`.
+pub spec fn ChunkedVector.has_items_outside(
+  self,
+  before: ChunkedVector<T>,
+  start: Int,
+  end: Int,
+) -> Bool {
+  before.size <= @size and every index in 0..before.size {
+    start <= index < end or identical(@at(index), before.at(index))
+  }
+}
+
 // The number of items that fit in the blocks that a vector holds.
 pub spec fn ChunkedVector.slots(self) -> Int {
   if @spare is none { @tail_end } else { @tail_end + layout.block_size_at(@tail_end) }
@@ -566,6 +618,16 @@ spec fn ChunkedVector.rebuild_ends_within(self, pops: Int) -> Bool {
 spec fn is_in_full_block<T: Owned>(directory: Directory<T>, index: Size) -> Bool {
   number = layout.locate(index).block
   number < directory.size and directory.block(number).size == layout.block_size_at(index)
+}
+
+// Items that were kept through one change, and then through another, are as they were at first.
+proof fn still_has_items<T: Owned>(
+  first: ChunkedVector<T>,
+  second: ChunkedVector<T>,
+  third: ChunkedVector<T>,
+) {
+  require second.has_items_of(first, first.size), third.has_items_of(second, second.size)
+  claim third.has_items_of(first, first.size)
 }
 
 // A chunk and `at` agree because each gives what's stored. Comparing them directly is a long

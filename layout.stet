@@ -120,6 +120,17 @@ pub proof fn has_its_own_slot(index: Size) {
   }
 }
 
+// Nor has any index the slot of one that's further along this one's block.
+pub proof fn rest_has_its_own_slots(index: Size) {
+  spec here = locate(index)
+
+  claim every other: Size {
+    locate(other).block != here.block or locate(other).offset - here.offset == other - index
+  } by {
+    if other < index { later_index(other, index) } else { later_index(index, other) }
+  }
+}
+
 // A block holds exactly the indexes start..end, in order, and the next block starts at end.
 pub proof fn whole_block(start: Size, end: Size) {
   require locate(start).offset == 0 and end == start + block_size_at(start)

@@ -146,6 +146,90 @@ pub fn read_every_way(vector: ChunkedVector<Text>, index: Int) -> Int {
   total
 }
 
+// The slices of a range, one after another, are its items and no others.
+pub fn walk_range(vector: ChunkedVector<Int>, start: Size, end: Size) -> List<Int> {
+  require start <= end <= vector.size
+  claim result.size == end - start
+  claim every offset, item in result { item == vector.at(start + offset) }
+
+  var seen = List<Int>()
+  for chunk in vector.chunks_in(start, end) { seen.extend(chunk) }
+
+  seen
+}
+
+// An edit is shown those items too, each once and under its own index, and what it stores is kept.
+pub fn edit_range(
+  edit vector: ChunkedVector<Int>,
+  start: Size,
+  end: Size,
+  items: [Int],
+) -> List<Int> {
+  require start <= end <= vector.size and items.size == vector.size
+  claim result.size == end - start
+  claim every offset, item in result { item == (old vector).at(start + offset) }
+  claim every index in start..end { vector.at(index) == items[index] }
+
+  var seen = List<Int>()
+  vector.edit_chunks_in(start, end, (index, edit chunk) => {
+    invariant index == start + seen.size
+    invariant every offset, item in seen { item == (old vector).at(start + offset) }
+    invariant every done in start..index { vector.at(done) == items[done] }
+
+    prove chunk.size > 0
+    seen.extend(chunk)
+    chunk.copy_from(items[index..index + chunk.size])
+  })
+
+  seen
+}
+
+// Like a push or a pop, these end, don't reach the package's `panic`, and only give up at the
+// limit.
+pub fn append_buffer(edit vector: ChunkedVector<Int>, buffer: [Int]) {
+  claim lost never called
+  claim if old vector.size + buffer.size <= 1 << 56 { slot_limit.give_up never called }
+  claim terminates
+
+  vector.append(buffer)
+}
+
+pub fn overwrite_from(edit vector: ChunkedVector<Int>, start: Size, buffer: [Int]) {
+  require start <= vector.size
+  claim lost never called
+  claim if start + buffer.size <= 1 << 56 { slot_limit.give_up never called }
+  claim terminates
+
+  vector.overwrite(start, buffer)
+}
+
+pub fn take_buffer(edit vector: ChunkedVector<Int>, edit buffer: [Int]) -> Size {
+  claim lost never called
+  claim slot_limit.give_up never called
+  claim terminates
+
+  vector.take_into(edit buffer)
+}
+
+// With plain numbers, reading, walking and editing never touch the heap.
+pub fn use_in_place(
+  edit vector: ChunkedVector<Int>,
+  start: Size,
+  end: Size,
+  edit buffer: [Int],
+) -> Int {
+  require start <= end <= vector.size
+  claim never allocates
+  claim never frees
+  claim never panics
+  claim terminates
+
+  var total = Int(vector.read_into(start, edit buffer))
+  for chunk in vector.chunks_in(start, end) { total +%= chunk.size }
+  vector.edit_chunks_in(start, end, (index, edit chunk) => chunk.fill(index))
+  total
+}
+
 // Whether one index has a new item, and all else that a caller can see is as it was.
 spec fn changed_one_item(
   before: ChunkedVector<Int>,

@@ -15,3 +15,28 @@ pub fn is_zero_after_pop(edit vector: ChunkedVector<Int>, index: Int) -> Bool {
   vector.pop()
   vector.at(index) == 0
 }
+
+// No call on a range returns if the range is bad, whatever the size of its buffer.
+pub fn walk(vector: ChunkedVector<Int>, start: Int, end: Int) {
+  claim 0 <= start <= end <= vector.size
+
+  _ = vector.chunks_in(start, end)
+}
+
+pub fn silence(edit vector: ChunkedVector<Int>, start: Int, end: Int) {
+  claim 0 <= start <= end <= old vector.size
+
+  vector.edit_chunks_in(start, end, (_, edit chunk) => chunk.fill(0))
+}
+
+pub fn play(vector: ChunkedVector<Int>, start: Int, edit buffer: [Int]) {
+  claim 0 <= start <= vector.size
+
+  _ = vector.read_into(start, edit buffer)
+}
+
+pub fn punch_in(edit vector: ChunkedVector<Int>, start: Int, buffer: [Int]) {
+  claim 0 <= start <= old vector.size
+
+  vector.overwrite(start, buffer)
+}
