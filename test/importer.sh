@@ -51,6 +51,38 @@ for method in at chunk_from; do
   says "^stopped: Requires at src/main.stet:6$"
 done
 
+# Writes a program whose line 7 makes a call with a bad index.
+program_that_calls() {
+  cat > src/main.stet <<END
+import audio/chunked_vector { ChunkedVector }
+
+fn main() {
+  var samples = ChunkedVector<Int>.new(), buffer = List.filled(Env.args().size, 0)
+  for n in 0..1000 { samples.push(n) }
+  samples.append(buffer)
+  $1
+  Console.print("{samples.size} {buffer}")
+}
+END
+}
+
+# So is a bad start or end, though the buffer is empty.
+for call in \
+  '_ = samples.read_into(BAD, edit buffer)' \
+  'samples.overwrite(BAD, buffer)' \
+  '_ = samples.chunks_in(0, BAD)' \
+  'samples.edit_chunks_in(0, BAD, (_, edit chunk) => chunk.fill(0))'
+do
+  program_that_calls "$(echo "$call" | sed 's/BAD/samples.size + 1/')"
+  fails stet check
+  says "^src/main.stet:7:.* error: .*require.*samples\."
+  never_says "^deps/.* error: "
+
+  program_that_calls "$(echo "$call" | sed 's/BAD/1001 - Env.args().size/')"
+  fails stet run
+  says "^stopped: Requires at src/main.stet:7$"
+done
+
 # The README's example prints what it says, and nothing is reported of the package or of its loop.
 sed -n '/^```stet$/,/^```$/p' "$package/README.md" | grep -v '^```' > src/main.stet
 succeeds stet check -v
@@ -78,10 +110,25 @@ fn rename(edit notes: ChunkedVector<Note>, index: Int) {
   }
 }
 
+fn transpose(edit notes: ChunkedVector<Note>, start: Int, end: Int) {
+  var buffer = List.filled(20, Note { title: "buffer", pitch: 110.0 })
+  notes.append(buffer)
+  taken = notes.take_into(edit buffer)
+  if not (0 <= start <= end <= notes.size) { return }
+  notes.overwrite(start, buffer[..taken])
+  found = notes.read_into(start, edit buffer)
+  for note in buffer[..found] { Console.print(note.title) }
+  for chunk in notes.chunks_in(start, end) { Console.print("{chunk.size}") }
+  notes.edit_chunks_in(start, end, (index, edit chunk) => {
+    for offset, edit note in chunk { note.pitch = F64(index + offset - start) }
+  })
+}
+
 fn main() {
   var notes = ChunkedVector<Note>.new()
   for _ in 0..100 { notes.push(Note { title: "", pitch: 440.0 }) }
   rename(edit notes, Env.args().size)
+  transpose(edit notes, Env.args().size, 50)
   _ = notes.pop()
   other = notes.clone()
   for chunk in other.chunks() { Console.print("{chunk.size}") }
@@ -107,9 +154,19 @@ fn refill(edit samples: ChunkedVector<Int>) {
   samples.at(samples.size - 1) = 3
 }
 
+fn refill_by_buffers(edit samples: ChunkedVector<Int>) {
+  var buffer = [0; 64]
+  while samples.size < 1000 { samples.append(buffer) }
+
+  var played = 0
+  while played < samples.size { played += samples.read_into(played, edit buffer) }
+  while samples.take_into(edit buffer) > 0 { Console.print("{buffer[0]}") }
+}
+
 fn main() {
   var samples = ChunkedVector<Int>.new()
   refill(edit samples)
+  refill_by_buffers(edit samples)
 }
 END
 succeeds stet release
@@ -155,12 +212,33 @@ fn after_reads(names: ChunkedVector<Text>, index: Int) {
   if names.size > 0 and names.last() is none { never }
 }
 
+fn after_buffers(edit names: ChunkedVector<Text>, start: Int, edit buffer: [Text]) {
+  size = names.size
+  taken = names.take_into(edit buffer)
+  if taken != min(buffer.size, size) or names.size != size - taken { never }
+  names.append(buffer)
+  if names.size != size - taken + buffer.size { never }
+  if 0 <= start <= names.size { after_ranges(edit names, start, edit buffer) }
+}
+
+fn after_ranges(edit names: ChunkedVector<Text>, start: Size, edit buffer: [Text]) {
+  require start <= names.size
+
+  size = names.size
+  if names.read_into(start, edit buffer) != min(buffer.size, size - start) { never }
+  names.edit_chunks_in(start, size, (_, edit chunk) => chunk.fill("edited"))
+  if names.size != size { never }
+  names.overwrite(start, buffer)
+  if names.size != max(size, start + buffer.size) { never }
+}
+
 fn main() {
-  var names = after_new()
+  var names = after_new(), buffer = List<Text>.filled(Env.args().size, "")
   for _ in Env.args() { after_push(edit names) }
   after_pop(edit names)
   after_edits(edit names, Env.args().size - 2)
   after_reads(names, Env.args().size - 2)
+  after_buffers(edit names, Env.args().size - 2, edit buffer)
 }
 END
 succeeds stet release
