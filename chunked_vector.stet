@@ -341,7 +341,7 @@ pub fn ChunkedVector.append<T: Owned + Copy>(edit self, items: [T]) {
           .only_changed_tail(self, @tail + items[done..pushes])
       }
 
-      @tail.extend(items[done..done + count])
+      push_items(items[done..done + count], edit @tail)
       @size += count
       done += count
     } else {
@@ -351,6 +351,14 @@ pub fn ChunkedVector.append<T: Owned + Copy>(edit self, items: [T]) {
 
     proof still_has_items(old self, before, self)
   }
+}
+
+// A List's own `extend` allocates a temporary list, if the items own memory.
+fn push_items<T: Owned + Copy>(items: [T], edit list: List<T>) {
+  claim list.size == old list.size + items.size
+  claim identical(list, old list + items)
+
+  for item in items { list.push(item) }
 }
 
 // Stores a copy of each item from `start` on, and appends those that run past the end. It panics

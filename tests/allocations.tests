@@ -78,3 +78,71 @@ test "each call asks for just what it counts, in a long vector" {
   var vector = ChunkedVector<Int>.new()
   for size in [30_000_000, 29_000_000, 29_500_000, 0] { resize(edit vector, size) }
 }
+
+fn counting_to(size: Size) -> ChunkedVector<Int> {
+  var vector = ChunkedVector<Int>.new()
+  vector.append(List.filled_by(size, n => n))
+  vector
+}
+
+test "taking 16 items at a boundary and appending them again asks for no memory" {
+  var vector = counting_to(1_048_577), buffer = [0; 16]
+  bytes = sim.bytes_allocated(() => {
+    for _ in 0..1000 { vector.append(buffer[..vector.take_into(edit buffer)]) }
+  })
+
+  expect bytes == 0 and vector.size == 1_048_577
+  for index in 0..vector.size { expect vector.at(index) == index }
+  expect vector.work().blocks_allocated == 1529 and vector.work().blocks_released == 0
+  expect vector.work().rebuilds == 14 and vector.unused().item_slots == 2047
+}
+
+// The tests above compare single pushes and pops with the counters.
+fn resize_both(edit whole: ChunkedVector<Int>, edit single: ChunkedVector<Int>, size: Int) {
+  var buffer = List.filled((size - single.size).abs(), 0)
+  expect sim.bytes_allocated(() => {
+    if whole.size < size { whole.append(buffer) } else { _ = whole.take_into(edit buffer) }
+  })
+    == sim.bytes_allocated(() => {
+      while single.size < size { single.push(0) }
+      while single.size > size { single.pop() }
+    })
+}
+
+test "a buffer asks for just what its items would, however the size wanders" (
+  sizes: List<SmallSize>,
+) {
+  var whole = counting_to(0), single = counting_to(0)
+  for size in sizes { resize_both(edit whole, edit single, size) }
+}
+
+test "a buffer asks for just what its items would, in a long vector" {
+  var whole = counting_to(0), single = counting_to(0)
+  for size in [1_000_000, 900_000, 950_000, 0] { resize_both(edit whole, edit single, size) }
+}
+
+test "calls that stay inside the vector ask for no memory, even during a rebuild" {
+  var vector = counting_to(0), buffer = List.filled(1200, 0)
+  for _ in 0..1200 {
+    vector.push(0)
+    expect sim.bytes_allocated(() => {
+      vector.overwrite(0, buffer[..vector.read_into(0, edit buffer)])
+      for chunk in vector.chunks_in(1, vector.size) { buffer[0] = chunk[0] }
+      vector.edit_chunks_in(1, vector.size, (index, edit chunk) => chunk.fill(index))
+    }) == 0
+  }
+}
+
+test "items that own memory are copied at most once" {
+  owned_bytes = 100 * item_bytes
+  var buffer = List.filled(1000, List.filled(100, 0))
+  var whole = ChunkedVector<List<Int>>.new(), single = ChunkedVector<List<Int>>.new()
+  for_pushes = sim.bytes_allocated(() => for item in buffer { single.push(item) })
+  for_pops = sim.bytes_allocated(() => for _ in buffer { single.pop() })
+  for_copies = buffer.size * owned_bytes
+
+  expect sim.bytes_allocated(() => whole.append(buffer)) == for_pushes
+  expect sim.bytes_allocated(() => whole.overwrite(0, buffer)) <= for_copies
+  expect sim.bytes_allocated(() => { _ = whole.read_into(0, edit buffer) }) <= for_copies
+  expect sim.bytes_allocated(() => { _ = whole.take_into(edit buffer) }) <= for_pops + for_copies
+}

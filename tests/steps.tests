@@ -37,3 +37,40 @@ test "the count of steps sees a copy" {
 test "the slowest push and pop take as many steps in a long vector as in a short one" {
   expect most_steps(300_000) == most_steps(5000)
 }
+
+// Fills a vector and empties it by buffers, and makes every call on a range at each size. Returns
+// the most steps that any one call took.
+fn most_steps_by_buffers(peak: Size, count: Size) -> Int {
+  var vector = ChunkedVector<Int>.new(), buffer = List.filled(count, 0), most = 0
+  while vector.size < peak {
+    most = max(most, steps_in(() => vector.append(buffer)))
+    most = max(most, most_steps_on_range(edit vector, edit buffer))
+  }
+
+  while vector.size > count {
+    most = max(most, steps_in(() => { _ = vector.take_into(edit buffer) }))
+    most = max(most, most_steps_on_range(edit vector, edit buffer))
+  }
+
+  most
+}
+
+fn most_steps_on_range(edit vector: ChunkedVector<Int>, edit buffer: [Int]) -> Int {
+  start = (vector.size - buffer.size) / 2
+  end = start + buffer.size
+  steps = [
+    steps_in(() => { _ = vector.read_into(start, edit buffer) }),
+    steps_in(() => vector.overwrite(start, buffer)),
+    steps_in(() => { _ = vector.chunks_in(start, end).count() }),
+    steps_in(() => vector.edit_chunks_in(start, end, (_, edit _chunk) => {})),
+  ]
+
+  steps.max() else never
+}
+
+// Each item may cost a push or a pop in a rebuild, and as much again for its copy and the loop.
+test "a call with a buffer takes steps for its items, and none for the vector's length" {
+  count = each(1, 16, 441)
+  single = most_steps(5000)
+  expect most_steps_by_buffers(300_000, count) <= 2 * count * max(single.push, single.pop)
+}
