@@ -109,6 +109,30 @@ fn Watched.resize<T: Owned + Equal>(edit self, target: Int) {
   }
 }
 
+// Goes to a size by buffers, and after each one makes the calls that stay inside the vector.
+fn Watched.resize_by_buffers<T: Owned + Copy>(edit self, target: Int, edit buffer: [T]) {
+  while @vector.size != target {
+    before = @read()
+    edit part = buffer.first_items((target - @vector.size).abs())
+    if @vector.size < target {
+      for offset, edit item in part { item = @kind.make(@vector.size + offset) }
+      @vector.append(part)
+    } else {
+      _ = @vector.take_into(edit part)
+    }
+
+    after = @read()
+    @compare(before, after)
+
+    start = @vector.size / 2
+    count = @vector.read_into(start, edit buffer)
+    @vector.overwrite(start, buffer[..count])
+    if @read() != after {
+      panic("at size {@vector.size}, reading or overwriting used the heap")
+    }
+  }
+}
+
 fn Watched.check_items<T: Owned + Equal>(self) {
   for index in 0..@vector.size {
     if @vector.at(index) != @kind.make(index) { panic("the wrong item is at {index}") }
@@ -132,6 +156,15 @@ fn grow_and_shrink() {
   var watched = Watched.new(ints(), () => ChunkedVector.new())
   for target in [20_000_000, 1000, 100_000, 0] {
     watched.resize(target)
+    watched.check_items()
+  }
+}
+
+fn grow_and_shrink_by_buffers<T: Owned + Equal + Copy>(kind: Kind<T>, peak: Int, count: Int) {
+  var buffer = List.filled(count, kind.make(0))
+  var watched = Watched.new(kind, () => ChunkedVector.new())
+  for target in [peak, peak / 5, peak / 2, 0] {
+    watched.resize_by_buffers(target, edit buffer)
     watched.check_items()
   }
 }
@@ -181,5 +214,8 @@ fn main() {
   with_limit(1 << 30, () => wander(bytes(), 2_000_000))
   with_limit(1 << 30, () => wander(frames(), 50_000))
   with_limit(1 << 30, () => wander(buffers(), 20_000))
+  with_limit(1 << 30, () => grow_and_shrink_by_buffers(ints(), 20_000_000, 441))
+  with_limit(1 << 30, () => grow_and_shrink_by_buffers(bytes(), 5_000_000, 256))
+  with_limit(1 << 30, () => grow_and_shrink_by_buffers(frames(), 50_000, 37))
   with_limit(1 << 30, () => grow_in_a_crowd())
 }

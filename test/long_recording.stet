@@ -60,8 +60,55 @@ fn hover_partway() {
   check(track.work().rebuilds <= before.rebuilds + 1, "one rebuild is enough")
 }
 
+fn check_same_counters(whole: ChunkedVector<i32>, single: ChunkedVector<i32>) {
+  check(whole.size == single.size, "a buffer changes the size as single items do")
+  check(whole.work() == single.work(), "a buffer does the same work as single items")
+  check(whole.unused() == single.unused(), "a buffer leaves the same slots unused")
+}
+
+fn record_and_erase_by_buffers() {
+  var whole = ChunkedVector<i32>.new(), single = ChunkedVector<i32>.new()
+  for start in 0..ten_minutes by 441 {
+    samples = List.filled_by(min(441, ten_minutes - start), n => i32(start + n))
+    whole.append(samples)
+    for sample in samples { single.push(sample) }
+    check_same_counters(whole, single)
+  }
+
+  var buffer = List.filled(1000, i32(-1))
+  while not whole.is_empty() {
+    check(whole.take_into(edit buffer) == 1000, "each buffer is filled")
+    for offset, sample in buffer {
+      check(sample == whole.size + offset, "it's in recorded order")
+    }
+
+    for _ in buffer { single.pop() }
+    check_same_counters(whole, single)
+  }
+
+  check(whole.work().blocks_allocated == 7604, "7,604 blocks were allocated")
+  check(whole.work().blocks_released == 7603, "7,603 blocks were released")
+}
+
+fn use_one_long_buffer() {
+  var track = ChunkedVector<i32>.new(), buffer = List.filled_by(ten_minutes, n => i32(n))
+  track.append(buffer[..1000])
+  track.overwrite(0, buffer)
+  track.edit_chunks_in(1, ten_minutes, (index, edit chunk) => {
+    for offset, edit sample in chunk { sample += i32(index + offset) }
+  })
+
+  check(track.chunks_in(1, ten_minutes).count() == 7604, "there's a slice for each block")
+  check(track.read_into(1, edit buffer) == ten_minutes - 1, "all but the first are read")
+  for n in 1..ten_minutes { check(buffer[n - 1] == 2 * n, "the edited samples are read") }
+  check(track.take_into(edit buffer) == ten_minutes and track.is_empty(), "all are taken")
+  for n, sample in buffer { check(sample == 2 * n, "the edited samples are taken") }
+}
+
 fn main() {
   push_thirty_million()
   erase_everything()
   hover_partway()
+  record_and_erase_by_buffers()
+  use_one_long_buffer()
 }

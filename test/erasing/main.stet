@@ -68,6 +68,18 @@ fn erase_a_recording(minutes: Int) {
   tracks.erase_to(0, most_waiting)
 }
 
+fn erase_by_buffers(minutes: Int) {
+  var tracks = Tracks.new(8, i32(1), item_bytes: 4), buffer = [i32(1); 256]
+  while tracks.vectors[0].size < minutes * 60 * 48_000 {
+    for edit vector in tracks.vectors { vector.append(buffer) }
+  }
+
+  while tracks.bytes() > 0 {
+    for edit vector in tracks.vectors { _ = vector.take_into(edit buffer) }
+    if tracks.bytes() % (1 << 20) == 0 { tracks.check_waiting(most_waiting) }
+  }
+}
+
 // Draws the number of tracks, a head start for each, and three takes of up to 1 GB. Part of each
 // take is erased before the next, and at last everything is.
 fn erase_a_session<T: Owned + Copy>(item: T, item_bytes: Int, edit rng: random.Rng) {
@@ -93,7 +105,11 @@ fn erase_sessions(seed: Int) {
 }
 
 fn main() {
-  [job, argument] = Env.args() else panic("give `minutes N` or `seed N`")
+  [job, argument] = Env.args() else panic("give `minutes N`, `buffers N` or `seed N`")
   number = argument.to_int() else panic("N has to be a number")
-  if job == "minutes" { erase_a_recording(number) } else { erase_sessions(number) }
+  match job {
+    "minutes" => erase_a_recording(number)
+    "buffers" => erase_by_buffers(number)
+    else => erase_sessions(number)
+  }
 }
