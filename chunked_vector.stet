@@ -185,13 +185,21 @@ pub Chunks<T> is Iterator {
     }
 
     // From this, an importer's `stet check` sees that a `for` ends. It doesn't read the type's
-    // claims, so it needs the test below, though that's proved never to fail.
+    // claims, so it needs the test for an empty chunk, though that's proved never to find one.
     claim result is none or old @index < @index <= @end
 
     if @index == @end { return none }
     proof chunk_has_next_items(@vector, @index)
-    chunk = @vector.chunk_from(@index).first_items(@end - @index)
-    if not (0 < chunk.size <= @end - @index) { never }
+    chunk = @vector.chunk_from(@index)
+
+    // With a branch here, and not a `min`, the next chunk's index is ready sooner.
+    if chunk.size > @end - @index {
+      last = chunk[..@end - @index]
+      @index = @end
+      return last
+    }
+
+    if chunk.is_empty() { never }
     @index += chunk.size
     chunk
   }
