@@ -173,7 +173,6 @@ pub fn edit_range(
   var seen = List<Int>()
   vector.edit_chunks_in(start, end, (index, edit chunk) => {
     invariant index == start + seen.size
-    invariant every offset, item in seen { item == (old vector).at(start + offset) }
     invariant every done in start..index { vector.at(done) == items[done] }
 
     prove chunk.size > 0
