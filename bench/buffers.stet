@@ -1,7 +1,6 @@
 // Times the calls that take a buffer, beside the same work on a List and a sample at a time. Its
 // argument is the number of samples in the recording.
 import chunked_vector { ChunkedVector }
-import hint
 
 const buffer_size = 256
 
@@ -13,7 +12,6 @@ data Times { append: F64 = 1e9, read: F64 = 1e9, overwrite: F64 = 1e9, take_end:
 
 // Makes a call for each buffer of a recording, and keeps the time if it's the least so far.
 fn time(edit least: F64, size: Size, call: fn(Int)) {
-  hint.no_inline()
   began = Clock.monotonic()
   for start in 0..size by buffer_size { call(start) }
   least = min(least, (Clock.monotonic() - began).float_seconds() * 1e9 / F64(size))
