@@ -18,6 +18,12 @@ fn main() {
   Console.print("{last} {total}")             // 999 498601
   Console.print("{samples.unused()}")         // Unused { item_slots: 25, directory_slots: 25 }
   Console.print("{samples.work().rebuilds}")  // 5
+
+  var buffer = [-1, -2, -3, -4]
+  samples.overwrite(997, buffer)
+  samples.edit_chunks_in(990, 998, (_, edit chunk) => chunk.fill(0))
+  count = samples.read_into(997, edit buffer)
+  Console.print("{samples.size} {count} {buffer}")  // 1001 4 [0, -2, -3, -4]
 }
 ```
 
@@ -31,11 +37,19 @@ fn main() {
 | `get(index)`, `last()` | The same, but return none if there's none. |
 | `chunks()` | Goes through the items in order, as a slice for each block. |
 | `chunk_from(index)` | Returns the slice from an index to the end of its block, which you can change in place. It panics as `at` does. |
+| `append(buffer)` | Adds a copy of each of a buffer's items at the end. |
+| `take_into(edit buffer)` | Removes as many items from the end as the buffer holds, or all if there are fewer, and returns how many. It copies them to the buffer's front in the vector's order, so appending them puts them back. |
+| `read_into(start, edit buffer)` | Copies items from `start` on to the buffer's front, until that's full or the vector ends, and returns how many. |
+| `overwrite(start, buffer)` | Stores a buffer's items from `start` on, and appends those that run past the end. |
+| `chunks_in(start, end)` | Goes through the items from `start` up to `end`, as a slice for each block, cut to the range. |
+| `edit_chunks_in(start, end, (index, edit chunk) => …)` | Gives a closure the same slices to change in place, each with the index of its first item. |
 | `work()` | Counts the blocks allocated and released, the directory's rebuilds, and the entries that those moved and cleared. |
 | `unused()` | Counts the item slots and directory slots that are allocated and empty. |
 | `clone()` | Copies the vector. It's a unique type, so it's never copied unless you ask. |
 
-Each call takes constant time, apart from `clone`, walking all the chunks, and dropping the vector. demo/main.stet records and edits some sound. Build it with `stet build demo/main.stet -o tmp/demo`.
+A buffer is any slice, such as an array, a List or a part of one, and may be empty. The four calls that take one need items that can be copied. `take_into` and `read_into` leave the rest of the buffer as it was. A start may be from 0 to the size, and an end from the start to the size. Anything else panics as `at` does, even with an empty buffer.
+
+A call on a buffer or a range takes time in proportion to its items. The others take constant time, apart from `clone`, walking all the chunks, and dropping the vector. demo/main.stet records, plays and punches in some sound by buffers. Build it with `stet build demo/main.stet -o tmp/demo`.
 
 ## What's proved
 - A push adds its item at the end, a pop returns the last one, and neither changes any other item. A clone has the same items.
@@ -52,21 +66,32 @@ Each call takes constant time, apart from `clone`, walking all the chunks, and d
 - A push or a pop reserves room for a list just as often as `work()` counts a new block or a rebuild. That nothing else in those calls allocates is only tested.
 - In a native build, `at`, `get`, `last`, `chunk_from`, `chunks`, `work` and `unused` never allocate or free.
 
+Of buffers and ranges:
+- `append` and `take_into` leave the whole vector, with its counters and any rebuild, just as the same pushes or pops would. So the rules above hold for each item that they add or remove.
+- `take_into` and `read_into` return the right count, put just those items at the front of the buffer in order, and leave the rest of it alone.
+- `overwrite` puts each of the buffer's items at its index, changes no other, and grows the vector by just what runs past the end. If nothing does, the counters stay as they were. That the counters otherwise match single pushes is only tested, though `append` does that part.
+- The slices of `chunks_in` hold each item of the range once, in order, and no other. None is empty, and each runs to the end of its block or of the range.
+- Whatever its closure does, and even if that fails, `edit_chunks_in` changes no item outside the range, and leaves the size and the counters alone. For a closure that records and replaces what it's given, it shows each item of the range once, in order, under its own index, and keeps what's stored. That it cuts its slices where `chunks_in` does is only tested.
+- None of the six returns for a bad start or end. Otherwise each one ends and doesn't panic, unless your closure does, a counter passes 2^63 or memory runs out. The package only gives up on going past 2^56 items.
+- In a native build, `read_into`, `chunks_in` and `edit_chunks_in` never allocate or free for Ints. That an `overwrite` within the size doesn't is only tested, and your own `claim never allocates` will refuse it, since it may append.
+
 Where the proofs stop:
-- They're checked for the item types that this folder uses. The laws in proved.stet, on `get`, `last`, edits, panics, giving up and hovering, are for Int, and the one on allocating is for Text. A program that imports the package proves its invariants again for its own types, which takes a few seconds.
+- They're checked for the item types that this folder uses. The laws in proved.stet, on `get`, `last`, edits, ranges, panics, giving up and hovering, are for Int, and the one on allocating in single reads is for Text. A program that imports the package proves its invariants again for its own types, which takes a few seconds.
 - They see what a List holds, but not its capacity, its address or the time that a call takes.
-- The proof that calls don't panic is checked here, and isn't repeated in your program. So `stet add` and a release's report still count the package's guards, and its one call of `panic`, which no call reaches. That there's no second one is checked by test/importer.sh. A program can use the package under `must only panic explicitly` and `must terminate`, and rely there on the size after each call. But `must not panic` refuses `push`, `pop` and even reads such as `get`. `stet needs` lists one opt-out, `out_of_memory`, for the limit of 2^56.
+- The proof that calls don't panic is checked here, and isn't repeated in your program. So `stet add` and a release's report still count the package's guards, and its one call of `panic`, which no call reaches. That there's no second one is checked by test/importer.sh. A program can use the package under `must only panic explicitly` and `must terminate`, and rely there on the size after each call, and on the counts that `take_into` and `read_into` return. But `must not panic` refuses `push`, `pop` and even reads such as `get`. `stet needs` lists one opt-out, `out_of_memory`, for the limit of 2^56.
 
 ## What's only tested
 - **That the counters match real memory, and that no block is reallocated.** test/heap.stet compares the heap with the counters after every call, in an optimized native build. It goes to 20 million Ints and back, and wanders up and down with bytes, wide records and items that own memory. It also grows clones, drops vectors, and grows 4,000 small ones side by side. A JavaScript build gives no such promise, and the bound on copying doesn't hold there. It can't reserve room in the directory or in a block of Ints, so the engine may copy one as it grows.
 - **That a push or a pop of Ints asks for no memory but what the counters show.** tests/allocations.tests counts the bytes that each call asks for, up to 30 million items and back, even if it frees as many.
 - **That emptying a vector gives its memory back a little at a time.** On Linux, test/erasing.sh reads the resident memory as it erases recordings of up to 20 minutes, and drawn sessions of up to 1 GB. What's still to be given back has to stay under a limit that doesn't depend on the length.
 - **That a push or a pop does no other work that grows with the size.** By the runtime's own count of steps, the slowest is the same up to 300,000 items as up to 5,000.
+- **That a call on a buffer or a range asks for no other memory, and does no work that grows with the size.** In tests/allocations.tests it asks for the same bytes as single pushes or pops, and at most one copy of each item that owns memory. test/heap.stet and test/erasing.sh run buffers too. By the count of steps, each item costs at most twice the slowest push or pop, up to 300,000 items.
+- That any mix of calls on buffers and ranges gives the same items and counters as single calls, for Ints and Texts, in tests/same_as_single.tests. test/long_recording.stet compares appending and taking over 28.8 million samples.
 - That `new` and `clone` don't reach the package's one `panic`. Their guards are proved.
 - That the items, chunks and counters are exactly those of the plain, untuned vector in tests/plain_vector.tests, and that a clone's counters are a new vector's.
 - What an importer sees, by test/importer.sh. A bad index is blamed on the caller's own line, `stet check` of the example above reports no guard in the package and no loop that may not end, and a program that makes every call, or loops until a vector is full or empty, can be released.
 
-The index that you give `at` or `chunk_from` is checked at run time, unless the compiler proves it. `stet check` refuses one that's certain to be bad, such as `samples.at(samples.size)`.
+The index that you give `at` or `chunk_from`, like a start or an end, is checked at run time, unless the compiler proves it. `stet check` refuses one that's certain to be bad, such as `samples.at(samples.size)`.
 
 ## Speed, and the pauses that remain
 These are from bench/main.stet, with 10 million Ints on one shared Linux x86-64 machine, where times vary by a third between runs.
@@ -79,7 +104,23 @@ These are from bench/main.stet, with 10 million Ints on one shared Linux x86-64 
 | Index, at random | 22 ns | 11 ns |
 | Walk, for each item | 0.9 ns | 0.8 ns |
 
-So use `chunks()` or `chunk_from` in a hot loop, and not `at`. That matters more in a JavaScript build, where `at` takes about 100 ns.
+So use buffers or chunks in a hot loop, and not `at`. That matters more in a JavaScript build, where `at` takes about 100 ns.
+
+bench/buffers.stet times buffers of 256 32-bit samples, in nanoseconds for each sample. It takes the best of many rounds. The List keeps its memory from one round to the next, and is copied by `extend` and `copy_from`.
+
+| Recording | | Append | Read | Overwrite | Take |
+|-|-|-:|-:|-:|-:|
+| 1 second | By buffers | 0.29 | 0.08 | 0.10 | 0.21 |
+| | A List | 0.08 | 0.04 | 0.08 | 0.04 |
+| | A sample at a time | 0.33 | 1.0 | 1.0 | 1.3 |
+| 1 minute | By buffers | 0.28 | 0.19 | 0.27 | 0.30 |
+| | A List | 0.24 | 0.17 | 0.26 | 0.17 |
+| | A sample at a time | 0.42 | 1.2 | 1.2 | 1.3 |
+| 10 minutes | By buffers | 0.74 | 0.38 | 0.70 | 0.78 |
+| | A List | 0.61 | 0.39 | 0.63 | 0.49 |
+| | A sample at a time | 0.74 | 1.2 | 1.1 | 1.7 |
+
+Appending and taking also allocate or release each block, and rebuild the directory, as single calls do. That shows most in a short recording, whose blocks are no longer than a buffer. It's also why appending gains little on a loop of pushes.
 
 Two more benchmarks time whole programs. bench/recorder.stet records, plays, edits and erases 8 tracks of ten minutes, which are 922 MB of samples. bench/control.stet runs 10 million ticks on up to 100,000 records, which are 3.2 MB.
 
@@ -96,7 +137,7 @@ Those slowest times include the machine's noise. `sh bench/callbacks.sh` leaves 
 | 10 minutes | 0.2 to 0.4 ms | 0.5 to 1.0 ms |
 | 20 minutes | 0.2 to 0.5 ms | 0.2 to 0.3 ms |
 
-The package bounds its own work, but not the allocator's or the system's. A push or a pop may allocate or free one block and one directory. Most of the recorder's callbacks take 1 or 2 µs. The slowest wait for the system to supply a fresh 2 MB page, or for the allocator to give memory back, and in some runs they take over 2 ms.
+The package bounds its own work, but not the allocator's or the system's. A push or a pop may allocate or free one block and one directory, and a call with a buffer does what all of its pushes or pops would. Most of the recorder's callbacks take 1 or 2 µs. The slowest wait for the system to supply a fresh 2 MB page, or for the allocator to give memory back, and in some runs they take over 2 ms.
 
 The allocator gives back about 16 MB at a time, however long the recording is, or up to 96 MB once the heap has shrunk and grown again. That's slowest near the end of an erasing, since the heap's first 32 MB are in small pages. It only gives back the top of its heap, so anything else that your program allocated during a recording can hold back the blocks below it, until that's freed too. A program that uses `tasks` has another allocator, which may keep the memory for longer, and there the slowest callback while erasing took about 0.1 ms.
 
