@@ -20,10 +20,11 @@ fn main() {
   Console.print("{samples.work().rebuilds}")  // 5
 
   var buffer = [-1, -2, -3, -4]
-  samples.overwrite(997, buffer)
-  samples.edit_chunks_in(990, 998, (_, edit chunk) => chunk.fill(0))
-  count = samples.read_into(997, edit buffer)
-  Console.print("{samples.size} {count} {buffer}")  // 1001 4 [0, -2, -3, -4]
+  start = samples.size
+  samples.append(buffer)
+  samples.edit_chunks_in(start, start + 2, (_, edit chunk) => chunk.fill(0))
+  count = samples.read_into(start + 1, edit buffer)
+  Console.print("{samples.size} {count} {buffer}")  // 1003 3 [0, -3, -4, -4]
 }
 ```
 
@@ -106,21 +107,21 @@ These are from bench/main.stet, with 10 million Ints on one shared Linux x86-64 
 
 So use buffers or chunks in a hot loop, and not `at`. That matters more in a JavaScript build, where `at` takes about 100 ns.
 
-bench/buffers.stet times buffers of 256 32-bit samples, in nanoseconds for each sample. It takes the best of many rounds. The List keeps its memory from one round to the next, and is copied by `extend` and `copy_from`.
+bench/buffers.stet times buffers of 256 32-bit samples, in nanoseconds for each sample. These are the best of six runs. The List keeps its memory from one round to the next, and is copied by `extend` and `copy_from`.
 
 | Recording | | Append | Read | Overwrite | Take |
 |-|-|-:|-:|-:|-:|
-| 1 second | By buffers | 0.29 | 0.08 | 0.10 | 0.21 |
-| | A List | 0.08 | 0.04 | 0.08 | 0.04 |
-| | A sample at a time | 0.33 | 1.0 | 1.0 | 1.3 |
-| 1 minute | By buffers | 0.28 | 0.19 | 0.27 | 0.30 |
-| | A List | 0.24 | 0.17 | 0.26 | 0.17 |
-| | A sample at a time | 0.42 | 1.2 | 1.2 | 1.3 |
-| 10 minutes | By buffers | 0.74 | 0.38 | 0.70 | 0.78 |
-| | A List | 0.61 | 0.39 | 0.63 | 0.49 |
-| | A sample at a time | 0.74 | 1.2 | 1.1 | 1.7 |
+| 1 second | By buffers | 0.35 | 0.08 | 0.12 | 0.23 |
+| | A List | 0.10 | 0.06 | 0.10 | 0.06 |
+| | A sample at a time | 0.62 | 1.3 | 1.4 | 1.5 |
+| 1 minute | By buffers | 0.30 | 0.20 | 0.23 | 0.37 |
+| | A List | 0.19 | 0.17 | 0.22 | 0.17 |
+| | A sample at a time | 0.59 | 1.5 | 1.4 | 2.2 |
+| 10 minutes | By buffers | 1.0 | 0.52 | 0.85 | 0.92 |
+| | A List | 0.77 | 0.46 | 0.74 | 0.57 |
+| | A sample at a time | 1.2 | 1.7 | 1.6 | 2.6 |
 
-Appending and taking also allocate or release each block, and rebuild the directory, as single calls do. That shows most in a short recording, whose blocks are no longer than a buffer. It's also why appending gains little on a loop of pushes.
+Appending and taking also allocate or release each block, and rebuild the directory, as single calls do. That shows most in a short recording, whose blocks are no longer than a buffer. It's also why appending gains the least over single calls.
 
 Two more benchmarks time whole programs. bench/recorder.stet records, plays, edits and erases 8 tracks of ten minutes, which are 922 MB of samples. bench/control.stet runs 10 million ticks on up to 100,000 records, which are 3.2 MB.
 
