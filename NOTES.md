@@ -6,7 +6,7 @@ None.
 ## What must always hold
 1. I get back what I put in: every item is at the position where I pushed it, and pops come in reverse order. Editing one item changes no other.
 2. No push or pop makes me wait for a copy. Each handles at most a few directory entries, however long the vector is.
-3. An item stays in its block until I pop it.
+3. An item stays in its block until I remove it.
 4. The unused space stays near the square root of the size, as the vector shrinks as well as when it grows.
 5. An empty block is released only when a second one empties, so pushing and popping at a boundary doesn't keep allocating, or keep rebuilding the directory.
 6. Walking the chunks shows me every item once, in order.
@@ -18,13 +18,17 @@ None.
 12. A call with a buffer does just what the same calls would do an item at a time, down to the counters, and touches nothing outside its range, in the vector or in the buffer. So the rules above hold for each item that it appends or takes.
 13. A call's work grows with the items that it handles, and never with the vector's length. It asks for no memory but what the counters show and what copies of the items own.
 14. Walking or editing a range shows me each of its items once, in order, and no other.
+15. A cut never removes or changes an item before the length that I give.
+16. The count that a cut returns is exactly how much the size fell, and the counters and unused slots are those of that many pops. So the rules above hold for each item that it removes.
 
 ## Other rules
 - The first 256 items are in blocks of 16. After that, the size of a block doubles each time the index quadruples, so a chunk has at most 32 items up to index 1,023, and 64 up to 4,095.
 - There's no `reserve`, since room set aside in advance would break the limit on spare space.
 - Of two empty blocks, the later one is released. An emptied vector keeps its first block.
-- The directory shrinks as well as grows. It's also rebuilt when a pop crosses into an earlier block, if the vector is then at least 65,536 items shorter than when the last rebuild began. A rebuild only advances on a push or a pop, or by as much for each item that's appended or taken, so a vector that's left alone partway through one keeps both directories, and counts both as unused slots.
+- The directory shrinks as well as grows. It's also rebuilt when a pop crosses into an earlier block, if the vector is then at least 65,536 items shorter than when the last rebuild began. A rebuild only advances on a push or a pop, or by as much for each item that's appended, taken or cut, so a vector that's left alone partway through one keeps both directories, and counts both as unused slots.
 - A new vector's counters show its first block as allocated, and no rebuild. A clone's counters are those of a new vector that was pushed the same items.
 - `entries_moved` counts only a rebuild's moves, and not the one entry that's added or removed when a push or a pop crosses into another block.
-- A bad start or end is refused before anything is changed.
+- A bad start or end, or a negative length for a cut, is refused before anything is changed.
+- A cut does all of its pops' work before it returns, so a long one gives back all of those blocks in one call. A callback that can't wait for that has to cut a little at a time.
+- A cut drops each removed item once, and copies none. It drops them in no promised order, which only matters if they have cleanups.
 - If the closure that edits a range fails, the editing stops there and passes the failure on. What it had changed stays changed.
