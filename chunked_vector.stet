@@ -412,16 +412,29 @@ pub fn ChunkedVector.take_into<T: Owned + Copy>(edit self, edit buffer: [T]) -> 
   claim same as ChunkedVector.pop_each except [buffer]
 
   start = max(@size - buffer.size, 0)
-  count = @read_into(start, edit buffer)
-  while @size > start {
-    invariant start <= @size <= old @size and @has_items_of(old self, @size)
-    invariant identical(self, ChunkedVector<T>.pop_each.after(old @size - @size).self)
+  _ = @read_into(start, edit buffer)
+  @truncate(start)
+}
+
+// Drops the items from index `length` on, if there are any, and returns how many. The vector is
+// left just as that many pops would leave it, though the items may be dropped in another order. It
+// panics if `length` is negative.
+pub fn ChunkedVector.truncate(edit self, length: Int) -> ignorable Size {
+  require length >= 0
+  claim @size == min(length, old @size) and result == old @size - @size
+  claim @has_items_of(old self, @size)
+  claim same as ChunkedVector.pop_to
+
+  count = max(@size - length, 0)
+  while @size > length {
+    invariant min(length, old @size) <= @size <= old @size and @has_items_of(old self, @size)
+    invariant identical(self, ChunkedVector<T>.pop_to.after(old @size - @size).self)
 
     // The pops above the limit would only shorten the tail, so they're done together.
     if @size > @limits.pop_above {
-      new_size = max(start, @limits.pop_above)
+      new_size = max(length, @limits.pop_above)
       prove every pops in old @size - @size..old @size - new_size + 1 {
-        ChunkedVector<T>.pop_each.after(pops).self
+        ChunkedVector<T>.pop_to.after(pops).self
           .only_changed_tail(self, @tail[..old @size - pops - @tail_start])
       }
 
@@ -564,7 +577,7 @@ fn limits_for<T: Owned>(
 
 // The claims above are written in terms of these definitions.
 
-// What `append` and `take_into` are proved to do. Nothing calls these.
+// What `append`, `take_into` and `truncate` are proved to do. Nothing calls these.
 fn ChunkedVector.push_each<T: Owned + Copy>(edit self, items: [T]) {
   for item in items { @push(item) }
 }
@@ -575,6 +588,14 @@ fn ChunkedVector.pop_each<T: Owned + Copy>(edit self, edit buffer: [T]) -> Size 
     if @pop() is some(item) { buffer[offset] = item }
   }
 
+  count
+}
+
+fn ChunkedVector.pop_to(edit self, length: Int) -> ignorable Size {
+  require length >= 0
+
+  count = max(@size - length, 0)
+  for _ in 0..count { _ = @pop() }
   count
 }
 

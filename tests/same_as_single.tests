@@ -1,4 +1,4 @@
-// Checks that a call with a buffer or a range does what the same calls do an item at a time.
+// Checks that a cut, or a call with a buffer or a range, does what calls on single items do.
 import chunked_vector { ChunkedVector }
 
 // One vector is given whole buffers, and the other single items. Each item that's made is new, so
@@ -47,6 +47,17 @@ fn Pair.take_end<T: Owned + Copy + Equal>(edit self, count: Int) {
   @compare_counters()
 }
 
+fn Pair.cut(edit self, length: Int) {
+  var pops = 0
+  while @single.size > length {
+    _ = @single.pop()
+    pops += 1
+  }
+
+  expect @whole.truncate(length) == pops
+  @compare_counters()
+}
+
 fn Pair.read<T: Owned + Copy + Equal>(edit self, start: Int, count: Int) {
   var buffer = @new_items(count)
   var expected = copy buffer, found = 0
@@ -92,12 +103,14 @@ fn Pair.walk_and_edit<T: Owned + Copy + Equal>(edit self, start: Int, end: Int) 
   @compare_counters()
 }
 
-// A count can span many blocks. A start is taken modulo the number of valid ones.
+// A count can span many blocks. A start is taken modulo the number of valid ones. A cut's length
+// may be above the size.
 type Count = Int where 0 <= it <= 600
 
 type Step =
   | append(Count)
   | take_end(Count)
+  | cut(Count)
   | pop(Count)
   | read(u16, Count)
   | overwrite(u16, Count)
@@ -108,6 +121,7 @@ fn Pair.run<T: Owned + Copy + Equal>(edit self, step: Step) {
   match step {
     :append(count) => @append(count)
     :take_end(count) => @take_end(count)
+    :cut(length) => @cut(length)
     :pop(count) => for _ in 0..count { expect @whole.pop() == @single.pop() }
     :read(start, count) => @read(start % (size + 1), count)
     :overwrite(start, count) => @overwrite(start % (size + 1), count)
@@ -156,6 +170,26 @@ test "they agree on a vector that's long enough to be rebuilt for the items that
   for size in [300_000, 150_000, 200_000, 0] {
     while pair.single.size < size { pair.append(count) }
     while pair.single.size > size { pair.take_end(count) }
+    pair.compare_items()
+  }
+}
+
+test "they agree on a cut from every size, which may begin or end during a rebuild" {
+  count = each(0, 1, 17, 100)
+  var pair = Pair.new(make_int)
+  for distance in -2500..=2500 {
+    pair.append(count + Int(distance <= 0))
+    pair.cut(pair.single.size - count - Int(distance > 0))
+  }
+
+  pair.compare_items()
+}
+
+test "they agree on cuts that are long enough to rebuild the directory several times" {
+  var pair = Pair.new(make_int)
+  for length in [299_999, 150_000, 65_536, 0] {
+    pair.append(300_000 - pair.single.size)
+    pair.cut(length)
     pair.compare_items()
   }
 }

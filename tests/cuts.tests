@@ -1,0 +1,90 @@
+// Examples of cutting a vector back to a length.
+import chunked_vector { ChunkedVector, Unused }
+import sim
+import tasks
+
+fn counting_to(size: Size) -> ChunkedVector<Int> {
+  var vector = ChunkedVector<Int>.new()
+  for n in 0..size { vector.push(n) }
+  vector
+}
+
+fn counts_to(vector: ChunkedVector<Int>, size: Size) -> Bool {
+  List.filled_by(vector.size, index => vector.at(index)) == List.filled_by(size, n => n)
+}
+
+test "a cut removes the items from its length on, and says how many" {
+  var vector = counting_to(1000)
+  expect vector.truncate(900) == 100 and counts_to(vector, 900) and vector.last() == 899
+  expect vector.work().blocks_allocated == 40 and vector.work().blocks_released == 2
+  expect vector.unused() == Unused { item_slots: 60, directory_slots: 28 }
+}
+
+test "a cut releases an empty block only when a second one empties" {
+  var vector = counting_to(1000)
+  expect vector.truncate(897) == 103
+  expect vector.work().blocks_released == 2 and vector.unused().item_slots == 63
+  expect vector.truncate(896) == 1
+  expect vector.work().blocks_released == 3 and vector.unused().item_slots == 32
+}
+
+test "a cut at or above the size changes nothing" {
+  var vector = counting_to(1000)
+  work = vector.work()
+  unused = vector.unused()
+  expect vector.truncate(each(1000, 1001, Int.max_value())) == 0 and counts_to(vector, 1000)
+  expect vector.work() == work and vector.unused() == unused
+}
+
+test "a negative length is a bad index, even for an empty vector" {
+  sim.allow_panics(1)
+  size = each(0, 1000)
+  length = each(-1, Int.min_value())
+  expect tasks.isolated(() => {
+    var vector = counting_to(size)
+    vector.truncate(length)
+  }) fails tasks.StopReport(_)
+}
+
+test "a push after a cut goes where the cut ended" {
+  var vector = counting_to(1000)
+  expect vector.truncate(250) == 750 and vector.work().blocks_released == 23
+  expect vector.unused() == Unused { item_slots: 38, directory_slots: 17 }
+  vector.push(-1)
+  expect vector.size == 251 and vector.at(249) == 249 and vector.at(250) == -1
+}
+
+test "a cut to nothing leaves the vector as small as when new" {
+  var vector = counting_to(1000)
+  expect vector.truncate(0) == 1000 and vector.is_empty() and vector.work().blocks_released == 39
+  expect vector.unused() == Unused { item_slots: 16, directory_slots: 8 }
+  expect vector.truncate(0) == 0
+}
+
+test "a cut's count can be ignored" {
+  var vector = counting_to(20)
+  vector.truncate(3)
+  expect counts_to(vector, 3)
+}
+
+port Voices {
+  release(name: Str)
+}
+
+type FakeVoices { released: List<Text> = [] }
+
+FakeVoices is Voices {
+  fn release(edit self, name: Str) { @released.push(name) }
+}
+
+unique type Voice { name: Text } cleanup Voices.release(name)
+
+test "a cut drops each item that it removes, once, though they can't be copied"
+    with Voices = FakeVoices {} {
+  var voices = ChunkedVector<Voice>.new()
+  for n in 0..100 { voices.push(Voice { name: "v{n}" }) }
+  expect voices.truncate(40) == 60 and voices.last()?.name == "v39"
+  expect Voices.released.sorted() == List.filled_by(60, n => "v{40 + n}")
+  expect voices.work().blocks_allocated == 7 and voices.work().blocks_released == 3
+  expect voices.unused().item_slots == 24
+}
