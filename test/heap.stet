@@ -133,6 +133,15 @@ fn Watched.resize_by_buffers<T: Owned + Copy>(edit self, target: Int, edit buffe
   }
 }
 
+// Goes down to a size by cuts. Each has to free what its items owned.
+fn Watched.cut_to(edit self, target: Int, count: Int) {
+  while @vector.size > target {
+    before = @read()
+    @vector.truncate(max(@vector.size - count, target))
+    @compare(before, @read())
+  }
+}
+
 fn Watched.check_items<T: Owned + Equal>(self) {
   for index in 0..@vector.size {
     if @vector.at(index) != @kind.make(index) { panic("the wrong item is at {index}") }
@@ -167,6 +176,36 @@ fn grow_and_shrink_by_buffers<T: Owned + Equal + Copy>(kind: Kind<T>, peak: Int,
     watched.resize_by_buffers(target, edit buffer)
     watched.check_items()
   }
+}
+
+fn grow_and_cut<T: Owned + Equal>(kind: Kind<T>, peak: Int, count: Int) {
+  var watched = Watched.new(kind, () => ChunkedVector.new())
+  for length in [peak / 5, 0] {
+    watched.resize(peak)
+    watched.cut_to(length, count)
+    watched.check_items()
+  }
+}
+
+unique type Voice { name: Text }
+
+// Each name has so much room that it doesn't come from a batch, so the heap shows when it's freed.
+fn cut_voices() {
+  name_bytes = 64 << 10
+  var voices = ChunkedVector<Voice>.new()
+  for n in 0..100 {
+    var name = "v{n}"
+    name.reserve(name_bytes)
+    voices.push(Voice { name })
+  }
+
+  left = bytes_left()
+  voices.truncate(40)
+  freed = (bytes_left() - left) / name_bytes
+  if freed != 60 { panic("cutting 60 voices freed {freed} names") }
+
+  // Without a later use, the whole vector would be dropped before the heap is read.
+  if voices.last()?.name != "v39" { panic("the wrong voice is last") }
 }
 
 // Takes a vector up and down, and clones it at each stop. Dropping it has to free what it held.
@@ -217,5 +256,8 @@ fn main() {
   with_limit(1 << 30, () => grow_and_shrink_by_buffers(ints(), 20_000_000, 441))
   with_limit(1 << 30, () => grow_and_shrink_by_buffers(bytes(), 5_000_000, 256))
   with_limit(1 << 30, () => grow_and_shrink_by_buffers(frames(), 50_000, 37))
+  with_limit(1 << 30, () => grow_and_cut(ints(), 2_000_000, 441))
+  with_limit(1 << 30, () => grow_and_cut(buffers(), 20_000, 37))
+  with_limit(1 << 30, () => cut_voices())
   with_limit(1 << 30, () => grow_in_a_crowd())
 }

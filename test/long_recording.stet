@@ -61,9 +61,9 @@ fn hover_partway() {
 }
 
 fn check_same_counters(whole: ChunkedVector<i32>, single: ChunkedVector<i32>) {
-  check(whole.size == single.size, "a buffer changes the size as single items do")
-  check(whole.work() == single.work(), "a buffer does the same work as single items")
-  check(whole.unused() == single.unused(), "a buffer leaves the same slots unused")
+  check(whole.size == single.size, "the size is the same as by single items")
+  check(whole.work() == single.work(), "the work is the same as by single items")
+  check(whole.unused() == single.unused(), "the same slots are unused as by single items")
 }
 
 fn record_and_erase_by_buffers() {
@@ -105,10 +105,22 @@ fn use_one_long_buffer() {
   for n, sample in buffer { check(sample == 2 * n, "the edited samples are taken") }
 }
 
+fn cut_a_long_way() {
+  var whole = record_ten_minutes(), single = record_ten_minutes()
+  for length in [ten_minutes - 441, 8_716_352, 48_000, 0] {
+    count = single.size - length
+    erase_to(edit single, length)
+    check(whole.truncate(length) == count, "a cut says how many it removed")
+    check_same_counters(whole, single)
+    for n in 0..length { check(whole.at(n) == n, "the samples before a cut are kept") }
+  }
+}
+
 fn main() {
   push_thirty_million()
   erase_everything()
   hover_partway()
   record_and_erase_by_buffers()
   use_one_long_buffer()
+  cut_a_long_way()
 }

@@ -146,3 +146,30 @@ test "items that own memory are copied at most once" {
   expect sim.bytes_allocated(() => { _ = whole.read_into(0, edit buffer) }) <= for_copies
   expect sim.bytes_allocated(() => { _ = whole.take_into(edit buffer) }) <= for_pops + for_copies
 }
+
+test "cutting back across a boundary and pushing again asks for no memory" {
+  var vector = counting_to(1025), removed = List.filled(1000, 0)
+  bytes = sim.bytes_allocated(() => {
+    for edit count in removed {
+      count = vector.truncate(1000)
+      for n in 0..25 { vector.push(n) }
+    }
+  })
+
+  expect bytes == 0 and removed.all(count => count == 25)
+  expect vector.work().blocks_allocated == 41 and vector.work().blocks_released == 0
+}
+
+fn names(count: Size) -> ChunkedVector<Text> {
+  var vector = ChunkedVector<Text>.new()
+  for n in 0..count { vector.push("the name of voice number {n}") }
+  vector
+}
+
+test "a cut asks for just what its pops would, so it copies no item" {
+  var whole = names(100_000), single = names(100_000)
+  for length in [100_001, 99_999, 30_000, 1000, 250, 0] {
+    for_pops = sim.bytes_allocated(() => while single.size > length { single.pop() })
+    expect sim.bytes_allocated(() => { whole.truncate(length) }) == for_pops
+  }
+}

@@ -74,3 +74,33 @@ test "a call with a buffer takes steps for its items, and none for the vector's 
   single = most_steps(5000)
   expect most_steps_by_buffers(300_000, count) <= 2 * count * max(single.push, single.pop)
 }
+
+// Empties a vector by cuts of this many items, and returns the most steps that any one took.
+fn most_steps_by_cuts(peak: Size, count: Size) -> Int {
+  var vector = ChunkedVector<Int>.new(), most = 0
+  vector.append(List.filled(peak, 0))
+  while vector.size >= count {
+    most = max(most, steps_in(() => { vector.truncate(vector.size - count) }))
+  }
+
+  most
+}
+
+test "a cut takes steps for its items, and none for the vector's length" {
+  count = each(1, 16, 441)
+  expect most_steps_by_cuts(300_000, count) <= 2 * count * most_steps(5000).pop
+}
+
+fn steps_to_empty(size: Size, remove_some: fn(edit ChunkedVector<Int>)) -> Int {
+  var vector = ChunkedVector<Int>.new()
+  vector.append(List.filled(size, 0))
+  steps_in(() => while not vector.is_empty() { remove_some(edit vector) })
+}
+
+test "cutting numbers takes no more steps than taking them by buffers" {
+  size = each(1000, 300_000)
+  var buffer = List.filled(each(1, 64, 4096), 0)
+  expect steps_to_empty(size, (edit vector) => {
+    vector.truncate(max(vector.size - buffer.size, 0))
+  }) <= steps_to_empty(size, (edit vector) => { _ = vector.take_into(edit buffer) })
+}

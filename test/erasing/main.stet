@@ -80,6 +80,15 @@ fn erase_by_buffers(minutes: Int) {
   }
 }
 
+fn erase_by_cuts(minutes: Int) {
+  var tracks = Tracks.new(8, i32(1), item_bytes: 4)
+  tracks.record_to(minutes * 60 * 48_000 * 8 * 4)
+  for seconds in reverse 0..minutes * 60 {
+    for edit vector in tracks.vectors { vector.truncate(seconds * 48_000) }
+    tracks.check_waiting(most_waiting)
+  }
+}
+
 // Draws the number of tracks, a head start for each, and three takes of up to 1 GB. Part of each
 // take is erased before the next, and at last everything is.
 fn erase_a_session<T: Owned + Copy>(item: T, item_bytes: Int, edit rng: random.Rng) {
@@ -105,11 +114,12 @@ fn erase_sessions(seed: Int) {
 }
 
 fn main() {
-  [job, argument] = Env.args() else panic("give `minutes N`, `buffers N` or `seed N`")
+  [job, argument] = Env.args() else panic("give `minutes N`, `buffers N`, `cuts N` or `seed N`")
   number = argument.to_int() else panic("N has to be a number")
   match job {
     "minutes" => erase_a_recording(number)
     "buffers" => erase_by_buffers(number)
+    "cuts" => erase_by_cuts(number)
     else => erase_sessions(number)
   }
 }
