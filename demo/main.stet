@@ -18,13 +18,6 @@ fn record(edit recording: ChunkedVector<i16>, end: Int) {
   while recording.size < end { recording.append(microphone(recording.size, gain: 300)) }
 }
 
-fn cut_to(edit recording: ChunkedVector<i16>, end: Int) {
-  var buffer: Buffer = [0; samples_per_callback]
-  while recording.size > end {
-    _ = recording.take_into(edit buffer.first_items(recording.size - end))
-  }
-}
-
 fn halve_volume(edit recording: ChunkedVector<i16>) {
   recording.edit_chunks_in(0, recording.size, (_, edit chunk) => {
     for edit sample in chunk { sample /= 2 }
@@ -60,7 +53,7 @@ fn main() {
   record(edit recording, end: 60 * sample_rate)
   report("Recorded", recording)
 
-  cut_to(edit recording, end: sample_rate)
+  recording.truncate(sample_rate)
   halve_volume(edit recording)
   report("Cut to a second, at half the volume", recording)
 
