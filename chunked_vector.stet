@@ -413,7 +413,7 @@ pub fn ChunkedVector.take_into<T: Owned + Copy>(edit self, edit buffer: [T]) -> 
 
   start = max(@size - buffer.size, 0)
   _ = @read_into(start, edit buffer)
-  @truncate(start)
+  @drop_from(start)
 }
 
 // Drops the items from index `length` on, if there are any, and returns how many. The vector is
@@ -421,6 +421,15 @@ pub fn ChunkedVector.take_into<T: Owned + Copy>(edit self, edit buffer: [T]) -> 
 // panics if `length` is negative.
 pub fn ChunkedVector.truncate(edit self, length: Int) -> ignorable Size {
   require length >= 0
+  claim @size == min(length, old @size) and result == old @size - @size
+  claim @has_items_of(old self, @size)
+
+  @drop_from(min(length, @size))
+}
+
+// This is apart from `truncate` because a `same as` there would make each importer prove that its
+// length isn't negative. proved.stet has that claim for `truncate` itself.
+fn ChunkedVector.drop_from(edit self, length: Size) -> Size {
   claim @size == min(length, old @size) and result == old @size - @size
   claim @has_items_of(old self, @size)
   claim same as ChunkedVector.pop_to
@@ -582,18 +591,12 @@ fn ChunkedVector.push_each<T: Owned + Copy>(edit self, items: [T]) {
   for item in items { @push(item) }
 }
 
+// What goes in the buffer has claims of its own.
 fn ChunkedVector.pop_each<T: Owned + Copy>(edit self, edit buffer: [T]) -> Size {
-  count = min(buffer.size, @size)
-  for offset in reverse 0..count {
-    if @pop() is some(item) { buffer[offset] = item }
-  }
-
-  count
+  @pop_to(max(@size - buffer.size, 0))
 }
 
-fn ChunkedVector.pop_to(edit self, length: Int) -> ignorable Size {
-  require length >= 0
-
+internal fn ChunkedVector.pop_to(edit self, length: Size) -> Size {
   count = max(@size - length, 0)
   for _ in 0..count { _ = @pop() }
   count

@@ -210,6 +210,35 @@ pub fn take_buffer(edit vector: ChunkedVector<Int>, edit buffer: [Int]) -> Size 
   vector.take_into(edit buffer)
 }
 
+// So does a cut, which never gives up. It keeps every item before the length, whatever that is.
+pub fn cut(edit vector: ChunkedVector<Int>, length: Int) -> Size {
+  require length >= 0
+  claim lost never called
+  claim slot_limit.give_up never called
+  claim terminates
+  claim every index in 0..min(length, old vector.size) {
+    vector.get(index) == (old vector).at(index)
+  }
+
+  claim if length >= old vector.size { result == 0 and identical(vector, old vector) }
+
+  vector.truncate(length)
+}
+
+// Its count, and all that it leaves, are those of single pops.
+pub fn cut_like_pops(edit vector: ChunkedVector<Int>, length: Int) -> Size {
+  proved require length >= 0
+  claim same as cut_by_pops
+
+  vector.truncate(length)
+}
+
+fn cut_by_pops(edit vector: ChunkedVector<Int>, length: Int) -> Size {
+  proved require length >= 0
+
+  vector.pop_to(min(length, vector.size))
+}
+
 // With plain numbers, reading, walking and editing never touch the heap.
 pub fn use_in_place(
   edit vector: ChunkedVector<Int>,

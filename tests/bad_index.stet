@@ -40,3 +40,10 @@ pub fn punch_in(edit vector: ChunkedVector<Int>, start: Int, buffer: [Int]) {
 
   vector.overwrite(start, buffer)
 }
+
+// Nor does a cut return for a negative length, whatever the vector's size.
+pub fn undo(edit vector: ChunkedVector<Int>, length: Int) {
+  claim length >= 0
+
+  vector.truncate(length)
+}
