@@ -25,6 +25,9 @@ fn main() {
   samples.edit_chunks_in(start, start + 2, (_, edit chunk) => chunk.fill(0))
   count = samples.read_into(start + 1, edit buffer)
   Console.print("{samples.size} {count} {buffer}")  // 1003 3 [0, -3, -4, -4]
+
+  removed = samples.truncate(900)
+  Console.print("{samples.size} {removed}")  // 900 103
 }
 ```
 

@@ -83,6 +83,20 @@ do
   says "^stopped: Requires at src/main.stet:7$"
 done
 
+# So is a negative length for a cut.
+program_that_calls 'samples.truncate(-1)'
+fails stet check
+says "^src/main.stet:7:.* error: .*require.*samples\.truncate"
+never_says "^deps/.* error: "
+
+program_that_calls 'samples.truncate(Env.args().size - 1)'
+fails stet run
+says "^stopped: Requires at src/main.stet:7$"
+
+# A length that's only checked at run time doesn't stop a release, as an index doesn't.
+program_that_calls 'samples.truncate(1000 - Env.args().size)'
+succeeds stet release
+
 # The README's example prints what it says, and nothing is reported of the package or of its loop.
 sed -n '/^```stet$/,/^```$/p' "$package/README.md" | grep -v '^```' > src/main.stet
 succeeds stet check -v
@@ -130,6 +144,7 @@ fn main() {
   rename(edit notes, Env.args().size)
   transpose(edit notes, Env.args().size, 50)
   _ = notes.pop()
+  notes.truncate(Env.args().size + 50)
   other = notes.clone()
   for chunk in other.chunks() { Console.print("{chunk.size}") }
   Console.print("{notes.is_empty()} {notes.work()} {notes.unused()}")
@@ -163,10 +178,19 @@ fn refill_by_buffers(edit samples: ChunkedVector<Int>) {
   while samples.take_into(edit buffer) > 0 { Console.print("{buffer[0]}") }
 }
 
+unique type Voice { name: Text }
+
+fn cut_a_little_at_a_time(edit voices: ChunkedVector<Voice>) {
+  while voices.size < 1000 { voices.push(Voice { name: "" }) }
+  while voices.size > 500 { voices.truncate(voices.size - 64) }
+  while voices.truncate(max(voices.size - 64, 0)) > 0 { Console.print("{voices.size}") }
+}
+
 fn main() {
-  var samples = ChunkedVector<Int>.new()
+  var samples = ChunkedVector<Int>.new(), voices = ChunkedVector<Voice>.new()
   refill(edit samples)
   refill_by_buffers(edit samples)
+  cut_a_little_at_a_time(edit voices)
 }
 END
 succeeds stet release
@@ -232,6 +256,13 @@ fn after_ranges(edit names: ChunkedVector<Text>, start: Size, edit buffer: [Text
   if names.size != max(size, start + buffer.size) { never }
 }
 
+fn after_cut(edit names: ChunkedVector<Text>, length: Int) {
+  if length < 0 { return }
+  size = names.size
+  removed = names.truncate(length)
+  if names.size != min(size, length) or removed != size - names.size { never }
+}
+
 fn main() {
   var names = after_new(), buffer = List<Text>.filled(Env.args().size, "")
   for _ in Env.args() { after_push(edit names) }
@@ -239,6 +270,7 @@ fn main() {
   after_edits(edit names, Env.args().size - 2)
   after_reads(names, Env.args().size - 2)
   after_buffers(edit names, Env.args().size - 2, edit buffer)
+  after_cut(edit names, Env.args().size - 2)
 }
 END
 succeeds stet release
