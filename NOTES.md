@@ -1,7 +1,7 @@
 # Notes
 
 ## Open questions
-None.
+- Is it all right that a long cut can outlast a callback? Its counters have to be those of as many pops, so it releases every block before it returns, and clearing ten minutes of one track takes about 9 ms. Rule 9 is taken to hold for each item, as it does for a long buffer. Putting the releases off until later calls would break rules 4, 5 and 16.
 
 ## What must always hold
 1. I get back what I put in: every item is at the position where I pushed it, and pops come in reverse order. Editing one item changes no other.

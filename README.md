@@ -37,6 +37,7 @@ fn main() {
 | `size`, `is_empty()` | Say how many items it has. |
 | `push(item)` | Adds an item at the end. |
 | `pop()` | Removes the last item and returns it, or none. |
+| `truncate(length)` | Cuts the vector back to a length. It drops the items from that index on, and returns how many, which you may ignore. A length at or above the size changes nothing, and a negative one panics as `at` does. |
 | `at(index)` | Returns an item, which you can change in place. It panics if there's none. |
 | `get(index)`, `last()` | The same, but return none if there's none. |
 | `chunks()` | Goes through the items in order, as a slice for each block. |
@@ -53,7 +54,9 @@ fn main() {
 
 A buffer is any slice, such as an array, a List or a part of one, and may be empty. The four calls that take one need items that can be copied. `take_into` and `read_into` leave the rest of the buffer as it was. A start may be from 0 to the size, and an end from the start to the size. Anything else panics as `at` does, even with an empty buffer.
 
-A call on a buffer or a range takes time in proportion to its items. The others take constant time, apart from `clone`, walking all the chunks, and dropping the vector. demo/main.stet records, plays and punches in some sound by buffers. Build it with `stet build demo/main.stet -o tmp/demo`.
+`truncate` works for any item, and copies none. If items have cleanups, it runs them in no promised order.
+
+A cut, or a call on a buffer or a range, takes time in proportion to its items. The others take constant time, apart from `clone`, walking all the chunks, and dropping the vector. demo/main.stet records, plays and punches in some sound by buffers, and cuts it back. Build it with `stet build demo/main.stet -o tmp/demo`.
 
 ## What's proved
 - A push adds its item at the end, a pop returns the last one, and neither changes any other item. A clone has the same items.
@@ -79,10 +82,15 @@ Of buffers and ranges:
 - None of the six returns for a bad start or end. Otherwise each one ends and doesn't panic, unless your closure does, a counter passes 2^63 or memory runs out. The package only gives up on going past 2^56 items.
 - In a native build, `read_into`, `chunks_in` and `edit_chunks_in` never allocate or free for Ints. That an `overwrite` within the size doesn't is only tested, and your own `claim never allocates` will refuse it, since it may append.
 
+Of cuts:
+- `truncate` never removes or changes an item before the length that you give. The size becomes that length, or stays if it's smaller, and the count is exactly how much it fell.
+- It leaves the whole vector, with its counters, unused slots and any rebuild, just as that many pops would. So the rules above hold for each item that it removes. A length at or above the size changes nothing at all.
+- It never returns for a negative length. Otherwise it ends and doesn't panic, unless a counter passes 2^63 or memory runs out.
+
 Where the proofs stop:
-- They're checked for the item types that this folder uses. The laws in proved.stet, on `get`, `last`, edits, ranges, panics, giving up and hovering, are for Int, and the one on allocating in single reads is for Text. A program that imports the package proves its invariants again for its own types, which takes a few seconds.
+- They're checked for the item types that this folder uses. The laws in proved.stet, on `get`, `last`, edits, ranges, cuts, panics, giving up and hovering, are for Int, and the one on allocating in single reads is for Text. A program that imports the package proves its invariants again for its own types, which takes a few seconds.
 - They see what a List holds, but not its capacity, its address or the time that a call takes.
-- The proof that calls don't panic is checked here, and isn't repeated in your program. So `stet add` and a release's report still count the package's guards, and its one call of `panic`, which no call reaches. That there's no second one is checked by test/importer.sh. A program can use the package under `must only panic explicitly` and `must terminate`, and rely there on the size after each call, and on the counts that `take_into` and `read_into` return. But `must not panic` refuses `push`, `pop` and even reads such as `get`. `stet needs` lists one opt-out, `out_of_memory`, for the limit of 2^56.
+- The proof that calls don't panic is checked here, and isn't repeated in your program. So `stet add` and a release's report still count the package's guards, and its one call of `panic`, which no call reaches. That there's no second one is checked by test/importer.sh. A program can use the package under `must only panic explicitly` and `must terminate`, and rely there on the size after each call, and on the counts that `take_into`, `read_into` and `truncate` return. But `must not panic` refuses `push`, `pop` and even reads such as `get`. `stet needs` lists one opt-out, `out_of_memory`, for the limit of 2^56.
 
 ## What's only tested
 - **That the counters match real memory, and that no block is reallocated.** test/heap.stet compares the heap with the counters after every call, in an optimized native build. It goes to 20 million Ints and back, and wanders up and down with bytes, wide records and items that own memory. It also grows clones, drops vectors, and grows 4,000 small ones side by side. A JavaScript build gives no such promise, and the bound on copying doesn't hold there. It can't reserve room in the directory or in a block of Ints, so the engine may copy one as it grows.
@@ -90,12 +98,13 @@ Where the proofs stop:
 - **That emptying a vector gives its memory back a little at a time.** On Linux, test/erasing.sh reads the resident memory as it erases recordings of up to 20 minutes, and drawn sessions of up to 1 GB. What's still to be given back has to stay under a limit that doesn't depend on the length.
 - **That a push or a pop does no other work that grows with the size.** By the runtime's own count of steps, the slowest is the same up to 300,000 items as up to 5,000.
 - **That a call on a buffer or a range asks for no other memory, and does no work that grows with the size.** In tests/allocations.tests it asks for the same bytes as single pushes or pops, and at most one copy of each item that owns memory. test/heap.stet and test/erasing.sh run buffers too. By the count of steps, each item costs at most twice the slowest push or pop, up to 300,000 items.
-- That any mix of calls on buffers and ranges gives the same items and counters as single calls, for Ints and Texts, in tests/same_as_single.tests. test/long_recording.stet compares appending and taking over 28.8 million samples.
+- **That a cut drops each removed item once, frees what it owned and copies none.** tests/cuts.tests records the items' cleanups, and test/heap.stet reads the heap. In tests/allocations.tests a cut asks for the same bytes as single pops. By the count of steps, each item costs at most twice the slowest pop, up to 300,000 items, and cutting Ints costs no more than taking them by buffers.
+- That any mix of cuts and calls on buffers and ranges gives the same items and counters as single calls, for Ints and Texts, in tests/same_as_single.tests. test/long_recording.stet compares appending, taking and cutting over 28.8 million samples.
 - That `new` and `clone` don't reach the package's one `panic`. Their guards are proved.
 - That the items, chunks and counters are exactly those of the plain, untuned vector in tests/plain_vector.tests, and that a clone's counters are a new vector's.
 - What an importer sees, by test/importer.sh. A bad index is blamed on the caller's own line, `stet check` of the example above reports no guard in the package and no loop that may not end, and a program that makes every call, or loops until a vector is full or empty, can be released.
 
-The index that you give `at` or `chunk_from`, like a start or an end, is checked at run time, unless the compiler proves it. `stet check` refuses one that's certain to be bad, such as `samples.at(samples.size)`.
+The index that you give `at` or `chunk_from`, like a start, an end or a cut's length, is checked at run time, unless the compiler proves it. `stet check` refuses one that's certain to be bad, such as `samples.at(samples.size)`.
 
 ## Speed, and the pauses that remain
 These are from bench/main.stet, with 10 million Ints on one shared Linux x86-64 machine, where times vary by a third between runs.
@@ -110,21 +119,23 @@ These are from bench/main.stet, with 10 million Ints on one shared Linux x86-64 
 
 So use buffers or chunks in a hot loop, and not `at`. That matters more in a JavaScript build, where `at` takes about 100 ns.
 
-bench/buffers.stet times buffers of 256 32-bit samples, in nanoseconds for each sample. These are the best of six runs. The List keeps its memory from one round to the next, and is copied by `extend` and `copy_from`.
+bench/buffers.stet times buffers of 256 32-bit samples, and cuts of as many, in nanoseconds for each sample. These are the best of six runs. The List keeps its memory from one round to the next, and is copied by `extend` and `copy_from`.
 
-| Recording | | Append | Read | Overwrite | Take |
-|-|-|-:|-:|-:|-:|
-| 1 second | By buffers | 0.35 | 0.08 | 0.12 | 0.23 |
-| | A List | 0.10 | 0.06 | 0.10 | 0.06 |
-| | A sample at a time | 0.62 | 1.3 | 1.4 | 1.5 |
-| 1 minute | By buffers | 0.30 | 0.20 | 0.23 | 0.37 |
-| | A List | 0.19 | 0.17 | 0.22 | 0.17 |
-| | A sample at a time | 0.59 | 1.5 | 1.4 | 2.2 |
-| 10 minutes | By buffers | 1.0 | 0.52 | 0.85 | 0.92 |
-| | A List | 0.77 | 0.46 | 0.74 | 0.57 |
-| | A sample at a time | 1.2 | 1.7 | 1.6 | 2.6 |
+| Recording | | Append | Read | Overwrite | Take | Cut |
+|-|-|-:|-:|-:|-:|-:|
+| 1 second | By buffers | 0.27 | 0.06 | 0.10 | 0.19 | 0.12 |
+| | A List | 0.08 | 0.04 | 0.06 | 0.04 | 0.00 |
+| | A sample at a time | 0.29 | 1.0 | 1.0 | 1.1 | 0.81 |
+| 1 minute | By buffers | 0.20 | 0.14 | 0.17 | 0.20 | 0.09 |
+| | A List | 0.18 | 0.14 | 0.17 | 0.12 | 0.00 |
+| | A sample at a time | 0.21 | 1.0 | 1.1 | 1.4 | 0.81 |
+| 10 minutes | By buffers | 0.47 | 0.25 | 0.38 | 0.58 | 0.30 |
+| | A List | 0.30 | 0.18 | 0.26 | 0.17 | 0.00 |
+| | A sample at a time | 0.47 | 1.2 | 1.2 | 1.7 | 1.1 |
 
-Appending and taking also allocate or release each block, and rebuild the directory, as single calls do. That shows most in a short recording, whose blocks are no longer than a buffer. It's also why appending gains the least over single calls.
+Appending, taking and cutting also allocate or release each block, and rebuild the directory, as single calls do. That shows most in a short recording, whose blocks are no longer than a buffer. It's also why appending gains the least over single calls.
+
+A cut releases all of its blocks before it returns. Clearing one track in a single call takes about 0.01 ms for a second of samples, 0.3 ms for a minute and 9 ms for ten minutes. If that's longer than your callback has, cut a few seconds in each, with `truncate(max(length, track.size - step))`.
 
 Two more benchmarks time whole programs. bench/recorder.stet records, plays, edits and erases 8 tracks of ten minutes, which are 922 MB of samples. bench/control.stet runs 10 million ticks on up to 100,000 records, which are 3.2 MB.
 
@@ -141,7 +152,7 @@ Those slowest times include the machine's noise. `sh bench/callbacks.sh` leaves 
 | 10 minutes | 0.2 to 0.4 ms | 0.5 to 1.0 ms |
 | 20 minutes | 0.2 to 0.5 ms | 0.2 to 0.3 ms |
 
-The package bounds its own work, but not the allocator's or the system's. A push or a pop may allocate or free one block and one directory, and a call with a buffer does what all of its pushes or pops would. Most of the recorder's callbacks take 1 or 2 µs. The slowest wait for the system to supply a fresh 2 MB page, or for the allocator to give memory back, and in some runs they take over 2 ms.
+The package bounds its own work, but not the allocator's or the system's. A push or a pop may allocate or free one block and one directory, and a cut or a call with a buffer does what all of its pushes or pops would. Most of the recorder's callbacks take 1 or 2 µs. The slowest wait for the system to supply a fresh 2 MB page, or for the allocator to give memory back, and in some runs they take over 2 ms.
 
 The allocator gives back about 16 MB at a time, however long the recording is, or up to 96 MB once the heap has shrunk and grown again. That's slowest near the end of an erasing, since the heap's first 32 MB are in small pages. It only gives back the top of its heap, so anything else that your program allocated during a recording can hold back the blocks below it, until that's freed too. A program that uses `tasks` has another allocator, which may keep the memory for longer, and there the slowest callback while erasing took about 0.1 ms.
 
