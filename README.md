@@ -59,48 +59,48 @@ A buffer is any slice, such as an array, a List or a part of one, and may be emp
 A cut, or a call on a buffer or a range, takes time in proportion to its items. The others take constant time, apart from `clone`, walking all the chunks, and dropping the vector. demo/main.stet records, plays and punches in some sound by buffers, and cuts it back. Build it with `stet build demo/main.stet -o tmp/demo`.
 
 ## What's proved
+Of the items:
 - A push adds its item at the end, a pop returns the last one, and neither changes any other item. A clone has the same items.
 - `get` and `last` return what `at` does, and return none just when there's no such item. `at` never returns an item for an index that's outside the vector.
 - Storing an item through `at`, `get`, `last` or `chunk_from` changes that item and no other, and leaves the size and the counters alone.
 - The chunks hold every item once, in order, and none is empty. A `for` over them ends. `chunk_from` gives the items from its index to the end of that block.
-- No push, pop or read panics, unless you give `at` or `chunk_from` a bad index, or a counter passes 2^63.
-- A push or a pop always ends, and only gives up if the allocator fails, or if it's a push onto 2^56 items. That one stops as if memory had run out. With n items, no block or directory that it reserves has over 3√n + 16 slots.
-- A push or a pop moves or clears at most 8 directory entries. The directory's lists grow and shrink by just the numbers that `work()` reports, and the directory's recorded capacity changes only in a rebuild that it counts. Whatever the order of calls, each rebuild finishes before the directory runs out of room.
-- An index always has the same block and offset, and no block or directory ever holds more than the capacity that's recorded for it.
+- No push, pop or read panics, unless you give `at` or `chunk_from` a bad index.
+- A push or a pop always ends. A push onto 2^56 items stops the program as if memory had run out, and no other push or pop does that while there's memory.
+
+Of the work and the space:
+- A push or a pop moves or clears at most 8 directory entries, and `work()` counts them, and each rebuild. Whatever the order of calls, a rebuild finishes before the directory runs out of room.
+- An index always has the same block and offset. No block or directory holds more than the room that's recorded for it.
+- A push or a pop reserves room just as often as `work()` counts a new block or a rebuild. With n items, it reserves at most 3√n + 16 slots at a time.
 - With n items, `unused()` reports at most max(32, 4√n) item slots and 11√n + 8 directory slots, whether the vector is growing or shrinking. That its count of directory slots isn't too low is only tested.
 - There's at most one empty block, and one is released only when a second empties. While the size stays between some n and n + 16, at most one block is allocated, and at most one rebuild begins.
-- A shrinking vector begins a rebuild before it's 65,536 items and one block shorter than when the last one began. That this gets the memory back to the system is only tested.
-- A push or a pop reserves room for a list just as often as `work()` counts a new block or a rebuild. That nothing else in those calls allocates is only tested.
-- In a native build, `at`, `get`, `last`, `chunk_from`, `chunks`, `work` and `unused` never allocate or free.
+- A shrinking vector rebuilds its directory at least once for every 65,536 items and one block that it loses. That's meant to let the allocator give memory back, but it isn't proved to.
+- In a native build, `at`, `get`, `last`, `chunk_from`, `chunks`, `work` and `unused` never allocate or free. Nor do `read_into`, `chunks_in` and `edit_chunks_in`, for Ints.
 
-Of buffers and ranges:
-- `append` and `take_into` leave the whole vector, with its counters and any rebuild, just as the same pushes or pops would. So the rules above hold for each item that they add or remove.
+Of buffers, ranges and cuts:
+- `append`, `take_into` and `truncate` leave the vector just as the same pushes or pops would, with the same items, counters and unused slots.
+- `truncate` never removes or changes an item before the length that you give, and its count is exactly how much the size fell. The size becomes that length. A length at or above the size changes nothing at all.
 - `take_into` and `read_into` return the right count, put just those items at the front of the buffer in order, and leave the rest of it alone.
-- `overwrite` puts each of the buffer's items at its index, changes no other, and grows the vector by just what runs past the end. If nothing does, the counters stay as they were. That the counters otherwise match single pushes is only tested, though `append` does that part.
+- `overwrite` puts each of the buffer's items at its index, changes no other, and grows the vector by just what runs past the end. If nothing does, the counters stay as they were. That they otherwise match single pushes is only tested.
 - The slices of `chunks_in` hold each item of the range once, in order, and no other. None is empty, and each runs to the end of its block or of the range.
-- Whatever its closure does, and even if that fails, `edit_chunks_in` changes no item outside the range, and leaves the size and the counters alone. For a closure that records and replaces what it's given, it shows each item of the range once, in order, under its own index, and keeps what's stored. That it cuts its slices where `chunks_in` does is only tested.
-- None of the six returns for a bad start or end. Otherwise each one ends and doesn't panic, unless your closure does, a counter passes 2^63 or memory runs out. The package only gives up on going past 2^56 items.
-- In a native build, `read_into`, `chunks_in` and `edit_chunks_in` never allocate or free for Ints. That an `overwrite` within the size doesn't is only tested, and your own `claim never allocates` will refuse it, since it may append.
-
-Of cuts:
-- `truncate` never removes or changes an item before the length that you give. The size becomes that length, or stays if it's smaller, and the count is exactly how much it fell.
-- It leaves the whole vector, with its counters, unused slots and any rebuild, just as that many pops would. So the rules above hold for each item that it removes. A length at or above the size changes nothing at all.
-- It never returns for a negative length. Otherwise it ends and doesn't panic, unless a counter passes 2^63 or memory runs out.
+- If its closure doesn't fail, `edit_chunks_in` shows it each item of the range once, in order, under its own index, and keeps what it stores. It changes no item outside the range, and leaves the size and the counters alone. What it leaves when the closure fails is only tested, and so is that its slices are those of `chunks_in`.
+- None of these calls returns for a bad start or end, or a negative length. Otherwise each one ends and doesn't panic, unless your closure does or you go past 2^56 items.
 
 Where the proofs stop:
-- They're checked for the item types that this folder uses. The laws in proved.stet, on `get`, `last`, edits, ranges, cuts, panics, giving up and hovering, are for Int, and the one on allocating in single reads is for Text. A program that imports the package proves its invariants again for its own types, which takes a few seconds.
-- They see what a List holds, but not its capacity, its address or the time that a call takes.
-- The proof that calls don't panic is checked here, and isn't repeated in your program. So `stet add` and a release's report still count the package's guards, and its one call of `panic`, which no call reaches. That there's no second one is checked by test/importer.sh. A program can use the package under `must only panic explicitly` and `must terminate`, and rely there on the size after each call, and on the counts that `take_into`, `read_into` and `truncate` return. But `must not panic` refuses `push`, `pop` and even reads such as `get`. `stet needs` lists one opt-out, `out_of_memory`, for the limit of 2^56.
+- They don't see real memory or time. That a push or a pop allocates nothing but the room that it counts is only tested. So is all that `append`, `overwrite`, `take_into` and `truncate` allocate and copy on their way to the right result. Your own `claim never allocates` will refuse `overwrite` even within the size, since it may append.
+- They assume that memory doesn't run out, and that no counter passes 2^63.
+- They're checked for the item types and closures that this folder uses. The rules on `get`, `last`, edits, ranges, panics, ending and staying between n and n + 16 are proved for Ints, and the one on allocating in single reads for Texts. Your program proves the vector's invariants again for its own item types, which takes several seconds for each.
+- Your program doesn't repeat the proof that calls don't panic. So `stet add` and a release's report still count the package's guards, and its one call of `panic`, which no call reaches. `stet needs` lists one opt-out, `out_of_memory`, for the limit of 2^56.
+- You can use the package under `must only panic explicitly` and `must terminate`, and rely there on the size after each call, and on the counts that `take_into`, `read_into` and `truncate` return. But `must not panic` refuses `push`, `pop` and even reads such as `get`.
 
 ## What's only tested
 - **That the counters match real memory, and that no block is reallocated.** test/heap.stet compares the heap with the counters after every call, in an optimized native build. It goes to 20 million Ints and back, and wanders up and down with bytes, wide records and items that own memory. It also grows clones, drops vectors, and grows 4,000 small ones side by side. A JavaScript build gives no such promise, and the bound on copying doesn't hold there. It can't reserve room in the directory or in a block of Ints, so the engine may copy one as it grows.
 - **That a push or a pop of Ints asks for no memory but what the counters show.** tests/allocations.tests counts the bytes that each call asks for, up to 30 million items and back, even if it frees as many.
-- **That emptying a vector gives its memory back a little at a time.** On Linux, test/erasing.sh reads the resident memory as it erases recordings of up to 20 minutes, and drawn sessions of up to 1 GB. What's still to be given back has to stay under a limit that doesn't depend on the length.
+- **That emptying a vector gives its memory back a little at a time.** On Linux, test/erasing.sh reads the resident memory as it erases recordings of up to 20 minutes, and drawn sessions of up to 1 GB. What's still to be given back has to stay under a limit that doesn't depend on the length. It erases all the tracks together. Tracks that were recorded together and are erased one after another break this rule: with 8 tracks of ten minutes, one pop gave back 384 MB, and the slowest callback took 18 ms. REVIEWS.md has the case.
 - **That a push or a pop does no other work that grows with the size.** By the runtime's own count of steps, the slowest is the same up to 300,000 items as up to 5,000.
 - **That a call on a buffer or a range asks for no other memory, and does no work that grows with the size.** In tests/allocations.tests it asks for the same bytes as single pushes or pops, and at most one copy of each item that owns memory. test/heap.stet and test/erasing.sh run buffers too. By the count of steps, each item costs at most twice the slowest push or pop, up to 300,000 items.
 - **That a cut drops each removed item once, frees what it owned and copies none.** tests/cuts.tests records the items' cleanups, and test/heap.stet reads the heap. In tests/allocations.tests a cut asks for the same bytes as single pops. By the count of steps, each item costs at most twice the slowest pop, up to 300,000 items, and cutting Ints costs no more than taking them by buffers.
 - That any mix of cuts and calls on buffers and ranges gives the same items and counters as single calls, for Ints and Texts, in tests/same_as_single.tests. test/long_recording.stet compares appending, taking and cutting over 28.8 million samples.
-- That `new` and `clone` don't reach the package's one `panic`. Their guards are proved.
+- That `new` and `clone` don't reach the package's one `panic`. Their guards are proved. test/importer.sh checks that there's no second `panic`.
 - That the items, chunks and counters are exactly those of the plain, untuned vector in tests/plain_vector.tests, and that a clone's counters are a new vector's.
 - What an importer sees, by test/importer.sh. A bad index is blamed on the caller's own line, `stet check` of the example above reports no guard in the package and no loop that may not end, and a program that makes every call, or loops until a vector is full or empty, can be released.
 
