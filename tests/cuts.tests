@@ -38,7 +38,7 @@ test "a cut at or above the size changes nothing" {
 
 test "a negative length is a bad index, even for an empty vector" {
   sim.allow_panics(1)
-  size = each(0, 1000)
+  size = each(0, 1000, 65_537)
   length = each(-1, Int.min_value())
   expect tasks.isolated(() => {
     var vector = counting_to(size)
@@ -59,6 +59,22 @@ test "a cut to nothing leaves the vector as small as when new" {
   expect vector.truncate(0) == 1000 and vector.is_empty() and vector.work().blocks_released == 39
   expect vector.unused() == Unused { item_slots: 16, directory_slots: 8 }
   expect vector.truncate(0) == 0
+}
+
+test "a long cut removes 65,536 items at a time, just as that many pops would" {
+  var vector = counting_to(200_000), twin = counting_to(200_000)
+  for (count, size) in [(65_536, 134_464), (65_536, 68_928), (65_536, 3392), (3392, 0), (0, 0)] {
+    expect vector.truncate(0) == count and counts_to(vector, size)
+    for _ in 0..count { twin.pop() }
+    expect vector.work() == twin.work() and vector.unused() == twin.unused()
+  }
+}
+
+test "a cut of 65,536 items reaches its length, and one of 65,537 stops short" {
+  length = each(1, 0)
+  var vector = counting_to(65_537)
+  expect vector.truncate(length) == 65_536 and counts_to(vector, 1)
+  expect vector.truncate(length) == 1 - length and counts_to(vector, length)
 }
 
 test "a cut's count can be ignored" {

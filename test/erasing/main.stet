@@ -5,8 +5,8 @@
 // It mustn't import runtime or tasks. A program that does has another allocator, which would keep
 // all of it.
 import chunked_vector { ChunkedVector }
-import io
 import random
+import ./resident { Gauge, largest_lump, resident_bytes }
 
 // This covers the 16 MB that the allocator gives back at a time, and what it always keeps.
 const most_waiting = 64 << 20
@@ -16,12 +16,6 @@ const most_waiting_after_retake = most_waiting + (80 << 20)
 
 // Tracks that are out of step may each hold back five seconds of samples, however long they are.
 const items_held_back = 5 * 48_000
-
-fn resident_bytes() -> Int {
-  status = io.read_text("/proc/self/status")
-  kilobytes = status.cut_text("VmRSS:").1?.words().first()?.to_int() else panic("it has no VmRSS")
-  kilobytes << 10
-}
 
 // Vectors that grow and shrink side by side, by 64 items each in a callback.
 type Tracks<T: Owned> { vectors: List<ChunkedVector<T>>, item: T, item_bytes: Int }
@@ -89,6 +83,22 @@ fn erase_by_cuts(minutes: Int) {
   }
 }
 
+// Cuts each track to 0 once in every callback.
+fn clear_by_cuts(minutes: Int, callbacks: Int, last_count: Int) {
+  var tracks = Tracks.new(8, i32(1), item_bytes: 4)
+  tracks.record_to(minutes * 60 * 48_000 * 8 * 4)
+
+  var gauge = Gauge.new()
+  for callback in 1..=callbacks {
+    counts = List.filled_by(8, n => tracks.vectors[n].truncate(0))
+    gauge.check_fall(largest_lump)
+    expected = if callback < callbacks { 65_536 } else { last_count }
+    if counts.any(count => count != expected) { panic("callback {callback} removed {counts}") }
+  }
+
+  if tracks.bytes() > 0 { panic("the tracks aren't empty") }
+}
+
 // Draws the number of tracks, a head start for each, and three takes of up to 1 GB. Part of each
 // take is erased before the next, and at last everything is.
 fn erase_a_session<T: Owned + Copy>(item: T, item_bytes: Int, edit rng: random.Rng) {
@@ -114,12 +124,15 @@ fn erase_sessions(seed: Int) {
 }
 
 fn main() {
-  [job, argument] = Env.args() else panic("give `minutes N`, `buffers N`, `cuts N` or `seed N`")
+  [job, argument] = Env.args() else panic("give a job and a number N")
   number = argument.to_int() else panic("N has to be a number")
   match job {
     "minutes" => erase_a_recording(number)
     "buffers" => erase_by_buffers(number)
     "cuts" => erase_by_cuts(number)
-    else => erase_sessions(number)
+    "clear" if number == 10 => clear_by_cuts(10, callbacks: 440, last_count: 29_696)
+    "clear" if number == 20 => clear_by_cuts(20, callbacks: 879, last_count: 59_392)
+    "seed" => erase_sessions(number)
+    else => panic("there's no such job")
   }
 }
