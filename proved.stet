@@ -222,10 +222,13 @@ pub fn cut(edit vector: ChunkedVector<Int>, length: Int) -> Size {
 
   claim if length >= old vector.size { result == 0 and identical(vector, old vector) }
 
+  // However long the vector is, little of its room is released, so no cut is a long pause.
+  claim (old vector).slots() - vector.slots() <= 65_536 + (old vector).unused().item_slots
+
   vector.truncate(length)
 }
 
-// Its count, and all that it leaves, are those of single pops.
+// Its count, and all that it leaves, are those of at most 65,536 single pops.
 pub fn cut_like_pops(edit vector: ChunkedVector<Int>, length: Int) -> Size {
   proved require length >= 0
   claim same as cut_by_pops
@@ -236,7 +239,7 @@ pub fn cut_like_pops(edit vector: ChunkedVector<Int>, length: Int) -> Size {
 fn cut_by_pops(edit vector: ChunkedVector<Int>, length: Int) -> Size {
   proved require length >= 0
 
-  vector.pop_to(min(length, vector.size))
+  vector.pop_to(vector.size - (vector.size - length).clamp(0, 65_536))
 }
 
 // With plain numbers, reading, walking and editing never touch the heap.

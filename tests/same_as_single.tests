@@ -49,7 +49,7 @@ fn Pair.take_end<T: Owned + Copy + Equal>(edit self, count: Int) {
 
 fn Pair.cut(edit self, length: Int) {
   var pops = 0
-  while @single.size > length {
+  while @single.size > length and pops < 65_536 {
     _ = @single.pop()
     pops += 1
   }
@@ -189,7 +189,18 @@ test "they agree on cuts that are long enough to rebuild the directory several t
   var pair = Pair.new(make_int)
   for length in [299_999, 150_000, 65_536, 0] {
     pair.append(300_000 - pair.single.size)
-    pair.cut(length)
+    while pair.single.size > length { pair.cut(length) }
     pair.compare_items()
   }
+}
+
+// The size is a multiple of 65,536 above the length, or a little more or less.
+type Multiple = Int where 1 <= it <= 3
+
+test "they agree on a long cut, wherever it stops" (length: Count, multiple: Multiple, extra: i8) {
+  var pair = Pair.new(make_int)
+  pair.append(length + multiple * 65_536 + extra)
+  for _ in 0..=multiple { pair.cut(length) }
+  expect pair.whole.size == length
+  pair.compare_items()
 }

@@ -91,6 +91,17 @@ test "a cut takes steps for its items, and none for the vector's length" {
   expect most_steps_by_cuts(300_000, count) <= 2 * count * most_steps(5000).pop
 }
 
+test "however long the vector is, a cut takes no more steps than 65,536 pops" {
+  size = each(65_536, 200_000, 10_000_000)
+  var whole = ChunkedVector<u8>.new(), single = ChunkedVector<u8>.new()
+  whole.append(List.filled(size, u8(0)))
+  single.append(List.filled(size, u8(0)))
+  while not whole.is_empty() {
+    for_pops = steps_in(() => for _ in 0..65_536 { single.pop() })
+    expect steps_in(() => { _ = whole.truncate(0) }) <= for_pops
+  }
+}
+
 fn steps_to_empty(size: Size, remove_some: fn(edit ChunkedVector<Int>)) -> Int {
   var vector = ChunkedVector<Int>.new()
   vector.append(List.filled(size, 0))
