@@ -1,7 +1,7 @@
 # Notes
 
 ## Open questions
-- Is it all right that a long cut can outlast a callback? Its counters have to be those of as many pops, so it releases every block before it returns, and clearing ten minutes of one track takes about 9 ms. Rule 9 is taken to hold for each item, as it does for a long buffer. Putting the releases off until later calls would break rules 4, 5 and 16.
+None.
 
 ## What must always hold
 1. I get back what I put in: every item is at the position where I pushed it, and pops come in reverse order. Editing one item changes no other.
@@ -20,6 +20,7 @@
 14. Walking or editing a range shows me each of its items once, in order, and no other.
 15. A cut never removes or changes an item before the length that I give.
 16. The count that a cut returns is exactly how much the size fell, and the counters and unused slots are those of that many pops. So the rules above hold for each item that it removes.
+17. However long my recording, a cut does no more than 65,536 pops would. It stops short of the length only when it has removed that many, so a loop that cuts again ends.
 
 ## Other rules
 - The first 256 items are in blocks of 16. After that, the size of a block doubles each time the index quadruples, so a chunk has at most 32 items up to index 1,023, and 64 up to 4,095.
@@ -29,6 +30,6 @@
 - A new vector's counters show its first block as allocated, and no rebuild. A clone's counters are those of a new vector that was pushed the same items.
 - `entries_moved` counts only a rebuild's moves, and not the one entry that's added or removed when a push or a pop crosses into another block.
 - A bad start or end, or a negative length for a cut, is refused before anything is changed.
-- A cut does all of its pops' work before it returns, so a long one gives back all of those blocks in one call. A callback that can't wait for that has to cut a little at a time.
+- Only a cut stops at 65,536 items. `take_into` fills its whole buffer, however long that is, and dropping a vector releases all of its blocks in one call.
 - A cut drops each removed item once, and copies none. It drops them in no promised order, which only matters if they have cleanups.
 - If the closure that edits a range fails, the editing stops there and passes the failure on. What it had changed stays changed.

@@ -26,7 +26,8 @@ fn main() {
   count = samples.read_into(start + 1, edit buffer)
   Console.print("{samples.size} {count} {buffer}")  // 1003 3 [0, -3, -4, -4]
 
-  removed = samples.truncate(900)
+  var removed = 0
+  while samples.size > 900 { removed += samples.truncate(900) }  // A long cut takes several calls.
   Console.print("{samples.size} {removed}")  // 900 103
 }
 ```
@@ -37,7 +38,7 @@ fn main() {
 | `size`, `is_empty()` | Say how many items it has. |
 | `push(item)` | Adds an item at the end. |
 | `pop()` | Removes the last item and returns it, or none. |
-| `truncate(length)` | Cuts the vector back to a length. It drops the items from that index on, and returns how many, which you may ignore. A length at or above the size changes nothing, and a negative one panics as `at` does. |
+| `truncate(length)` | Cuts the vector back toward a length. It drops at most 65,536 items from the end, and returns how many. A length at or above the size changes nothing, and a negative one panics as `at` does. |
 | `at(index)` | Returns an item, which you can change in place. It panics if there's none. |
 | `get(index)`, `last()` | The same, but return none if there's none. |
 | `chunks()` | Goes through the items in order, as a slice for each block. |
@@ -54,7 +55,7 @@ fn main() {
 
 A buffer is any slice, such as an array, a List or a part of one, and may be empty. The four calls that take one need items that can be copied. `take_into` and `read_into` leave the rest of the buffer as it was. A start may be from 0 to the size, and an end from the start to the size. Anything else panics as `at` does, even with an empty buffer.
 
-`truncate` works for any item, and copies none. If items have cleanups, it runs them in no promised order.
+A long cut stops short of its length, so that it fits in a callback. To finish it, cut to the same length in each callback until `size <= length`. Outside a callback, use a loop as the example does, which `must terminate` accepts. The compiler refuses a cut whose count is silently dropped, so write `_ = track.truncate(length)` if you go by the size. `truncate` works for any item, and copies none. If items have cleanups, it runs them in no promised order.
 
 A cut, or a call on a buffer or a range, takes time in proportion to its items. The others take constant time, apart from `clone`, walking all the chunks, and dropping the vector. demo/main.stet records, plays and punches in some sound by buffers, and cuts it back. Build it with `stet build demo/main.stet -o tmp/demo`.
 
@@ -78,7 +79,7 @@ Of the work and the space:
 
 Of buffers, ranges and cuts:
 - `append`, `take_into` and `truncate` leave the vector just as the same pushes or pops would, with the same items, counters and unused slots.
-- `truncate` never removes or changes an item before the length that you give, and its count is exactly how much the size fell. The size becomes that length. A length at or above the size changes nothing at all.
+- `truncate` never removes or changes an item before the length that you give, and its count is exactly how much the size fell. It removes 65,536 items, or fewer if that reaches the length. A length at or above the size changes nothing at all.
 - `take_into` and `read_into` return the right count, put just those items at the front of the buffer in order, and leave the rest of it alone.
 - `overwrite` puts each of the buffer's items at its index, changes no other, and grows the vector by just what runs past the end. If nothing does, the counters stay as they were. That they otherwise match single pushes is only tested.
 - The slices of `chunks_in` hold each item of the range once, in order, and no other. None is empty, and each runs to the end of its block or of the range.
@@ -98,11 +99,11 @@ Where the proofs stop:
 - **That emptying a vector gives its memory back a little at a time.** On Linux, test/erasing.sh reads the resident memory as it erases recordings of up to 20 minutes, and drawn sessions of up to 1 GB. What's still to be given back has to stay under a limit that doesn't depend on the length. It erases all the tracks together. Tracks that were recorded together and are erased one after another break this rule: with 8 tracks of ten minutes, one pop gave back 384 MB, and the slowest callback took 18 ms. REVIEWS.md has the case.
 - **That a push or a pop does no other work that grows with the size.** By the runtime's own count of steps, the slowest is the same up to 300,000 items as up to 5,000.
 - **That a call on a buffer or a range asks for no other memory, and does no work that grows with the size.** In tests/allocations.tests it asks for the same bytes as single pushes or pops, and at most one copy of each item that owns memory. test/heap.stet and test/erasing.sh run buffers too. By the count of steps, each item costs at most twice the slowest push or pop, up to 300,000 items.
-- **That a cut drops each removed item once, frees what it owned and copies none.** tests/cuts.tests records the items' cleanups, and test/heap.stet reads the heap. In tests/allocations.tests a cut asks for the same bytes as single pops. By the count of steps, each item costs at most twice the slowest pop, up to 300,000 items, and cutting Ints costs no more than taking them by buffers.
+- **That a cut drops each removed item once, frees what it owned and copies none.** tests/cuts.tests records the items' cleanups, and test/heap.stet reads the heap. In tests/allocations.tests a cut asks for the same bytes as single pops. By the count of steps, each item costs at most twice the slowest pop, up to 300,000 items, and cutting Ints costs no more than taking them by buffers. No cut takes more steps than 65,536 pops, up to 10 million items.
 - That any mix of cuts and calls on buffers and ranges gives the same items and counters as single calls, for Ints and Texts, in tests/same_as_single.tests. test/long_recording.stet compares appending, taking and cutting over 28.8 million samples.
 - That `new` and `clone` don't reach the package's one `panic`. Their guards are proved. test/importer.sh checks that there's no second `panic`.
 - That the items, chunks and counters are exactly those of the plain, untuned vector in tests/plain_vector.tests, and that a clone's counters are a new vector's.
-- What an importer sees, by test/importer.sh. A bad index is blamed on the caller's own line, `stet check` of the example above reports no guard in the package and no loop that may not end, and a program that makes every call, or loops until a vector is full or empty, can be released.
+- What an importer sees, by test/importer.sh. A bad index is blamed on the caller's own line, `stet check` of the example above reports no guard in the package and no loop that may not end, and a program that makes every call, or loops until a vector is full, empty or cut to a length, can be released. One that silently drops a cut's count is refused.
 
 The index that you give `at` or `chunk_from`, like a start, an end or a cut's length, is checked at run time, unless the compiler proves it. `stet check` refuses one that's certain to be bad, such as `samples.at(samples.size)`.
 
@@ -135,7 +136,7 @@ bench/buffers.stet times buffers of 256 32-bit samples, and cuts of as many, in 
 
 Appending, taking and cutting also allocate or release each block, and rebuild the directory, as single calls do. That shows most in a short recording, whose blocks are no longer than a buffer. It's also why appending gains the least over single calls.
 
-A cut releases all of its blocks before it returns. Clearing one track in a single call takes about 0.01 ms for a second of samples, 0.3 ms for a minute and 9 ms for ten minutes. If that's longer than your callback has, cut a few seconds in each, with `truncate(max(length, track.size - step))`.
+A cut of 65,536 samples takes 0.02 to 0.05 ms on average, and more when the allocator gives memory back. If each callback cuts 8 tracks to 0, ten minutes are gone after 440 callbacks.
 
 Two more benchmarks time whole programs. bench/recorder.stet records, plays, edits and erases 8 tracks of ten minutes, which are 922 MB of samples. bench/control.stet runs 10 million ticks on up to 100,000 records, which are 3.2 MB.
 

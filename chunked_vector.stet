@@ -416,15 +416,18 @@ pub fn ChunkedVector.take_into<T: Owned + Copy>(edit self, edit buffer: [T]) -> 
   @drop_from(start)
 }
 
-// Drops the items from index `length` on, if there are any, and returns how many. The vector is
-// left just as that many pops would leave it, though the items may be dropped in another order. It
-// panics if `length` is negative.
-pub fn ChunkedVector.truncate(edit self, length: Int) -> ignorable Size {
+// A cut releases its blocks before it returns, so a longer one could outlast a callback.
+const most_items_per_cut = 65_536
+
+// Drops items from the end until there are only `length`, but at most 65,536 of them, and returns
+// how many. To finish a longer cut, call it again. The vector is left just as that many pops would
+// leave it, though the items may be dropped in another order. It panics if `length` is negative.
+pub fn ChunkedVector.truncate(edit self, length: Int) -> Size {
   require length >= 0
-  claim @size == min(length, old @size) and result == old @size - @size
+  claim @size == max(min(length, old @size), old @size - 65_536) and result == old @size - @size
   claim @has_items_of(old self, @size)
 
-  @drop_from(min(length, @size))
+  @drop_from(max(min(length, @size), @size - most_items_per_cut))
 }
 
 // This is apart from `truncate` because a `same as` there would make each importer prove that its

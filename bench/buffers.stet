@@ -40,7 +40,7 @@ fn time_buffers(size: Size) {
     time(edit times.overwrite, size, start => vector.overwrite(start, buffer))
     time(edit times.take_end, size, _ => { _ = vector.take_into(edit buffer) })
     while vector.size < size { vector.append(buffer) }
-    time(edit times.cut, size, _ => { vector.truncate(vector.size - buffer.size) })
+    time(edit times.cut, size, _ => { _ = vector.truncate(vector.size - buffer.size) })
   })
 }
 

@@ -18,6 +18,11 @@ fn record(edit recording: ChunkedVector<i16>, end: Int) {
   while recording.size < end { recording.append(microphone(recording.size, gain: 300)) }
 }
 
+// A long cut stops short, so each pass stands for a callback.
+fn cut(edit recording: ChunkedVector<i16>, length: Size) {
+  while recording.size > length { _ = recording.truncate(length) }
+}
+
 fn halve_volume(edit recording: ChunkedVector<i16>) {
   recording.edit_chunks_in(0, recording.size, (_, edit chunk) => {
     for edit sample in chunk { sample /= 2 }
@@ -53,7 +58,7 @@ fn main() {
   record(edit recording, end: 60 * sample_rate)
   report("Recorded", recording)
 
-  recording.truncate(sample_rate)
+  cut(edit recording, length: sample_rate)
   halve_volume(edit recording)
   report("Cut to a second, at half the volume", recording)
 

@@ -137,7 +137,7 @@ fn Watched.resize_by_buffers<T: Owned + Copy>(edit self, target: Int, edit buffe
 fn Watched.cut_to(edit self, target: Int, count: Int) {
   while @vector.size > target {
     before = @read()
-    @vector.truncate(max(@vector.size - count, target))
+    _ = @vector.truncate(max(@vector.size - count, target))
     @compare(before, @read())
   }
 }
@@ -200,7 +200,7 @@ fn cut_voices() {
   }
 
   left = bytes_left()
-  voices.truncate(40)
+  _ = voices.truncate(40)
   freed = (bytes_left() - left) / name_bytes
   if freed != 60 { panic("cutting 60 voices freed {freed} names") }
 

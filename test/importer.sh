@@ -84,17 +84,22 @@ do
 done
 
 # So is a negative length for a cut.
-program_that_calls 'samples.truncate(-1)'
+program_that_calls '_ = samples.truncate(-1)'
 fails stet check
 says "^src/main.stet:7:.* error: .*require.*samples\.truncate"
 never_says "^deps/.* error: "
 
-program_that_calls 'samples.truncate(Env.args().size - 1)'
+program_that_calls '_ = samples.truncate(Env.args().size - 1)'
 fails stet run
 says "^stopped: Requires at src/main.stet:7$"
 
+# A cut may stop short, so its count can't be dropped silently.
+program_that_calls 'samples.truncate(0)'
+fails stet check
+says "^src/main.stet:7:.* error: unused"
+
 # A length that's only checked at run time doesn't stop a release, as an index doesn't.
-program_that_calls 'samples.truncate(1000 - Env.args().size)'
+program_that_calls '_ = samples.truncate(1000 - Env.args().size)'
 succeeds stet release
 
 # The README's example prints what it says, and nothing is reported of the package or of its loop.
@@ -144,7 +149,7 @@ fn main() {
   rename(edit notes, Env.args().size)
   transpose(edit notes, Env.args().size, 50)
   _ = notes.pop()
-  notes.truncate(Env.args().size + 50)
+  _ = notes.truncate(Env.args().size + 50)
   other = notes.clone()
   for chunk in other.chunks() { Console.print("{chunk.size}") }
   Console.print("{notes.is_empty()} {notes.work()} {notes.unused()}")
@@ -182,14 +187,24 @@ unique type Voice { name: Text }
 
 fn cut_a_little_at_a_time(edit voices: ChunkedVector<Voice>) {
   while voices.size < 1000 { voices.push(Voice { name: "" }) }
-  while voices.size > 500 { voices.truncate(voices.size - 64) }
+  while voices.size > 500 { _ = voices.truncate(voices.size - 64) }
   while voices.truncate(max(voices.size - 64, 0)) > 0 { Console.print("{voices.size}") }
+}
+
+fn finish_a_long_cut(edit samples: ChunkedVector<Int>, length: Size) {
+  while samples.size > length { _ = samples.truncate(length) }
+}
+
+fn finish_by_the_count(edit samples: ChunkedVector<Int>, length: Size) {
+  while samples.truncate(length) > 0 { Console.print("{samples.size}") }
 }
 
 fn main() {
   var samples = ChunkedVector<Int>.new(), voices = ChunkedVector<Voice>.new()
   refill(edit samples)
+  finish_a_long_cut(edit samples, Env.args().size)
   refill_by_buffers(edit samples)
+  finish_by_the_count(edit samples, Env.args().size)
   cut_a_little_at_a_time(edit voices)
 }
 END
@@ -260,7 +275,8 @@ fn after_cut(edit names: ChunkedVector<Text>, length: Int) {
   if length < 0 { return }
   size = names.size
   removed = names.truncate(length)
-  if names.size != min(size, length) or removed != size - names.size { never }
+  if names.size != max(min(size, length), size - 65_536) { never }
+  if removed != size - names.size { never }
 }
 
 fn main() {

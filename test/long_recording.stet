@@ -108,10 +108,13 @@ fn use_one_long_buffer() {
 fn cut_a_long_way() {
   var whole = record_ten_minutes(), single = record_ten_minutes()
   for length in [ten_minutes - 441, 8_716_352, 48_000, 0] {
-    count = single.size - length
-    erase_to(edit single, length)
-    check(whole.truncate(length) == count, "a cut says how many it removed")
-    check_same_counters(whole, single)
+    while whole.size > length {
+      count = min(single.size - length, 65_536)
+      erase_to(edit single, single.size - count)
+      check(whole.truncate(length) == count, "a cut says how many it removed")
+      check_same_counters(whole, single)
+    }
+
     for n in 0..length { check(whole.at(n) == n, "the samples before a cut are kept") }
   }
 }

@@ -170,6 +170,7 @@ test "a cut asks for just what its pops would, so it copies no item" {
   var whole = names(100_000), single = names(100_000)
   for length in [100_001, 99_999, 30_000, 1000, 250, 0] {
     for_pops = sim.bytes_allocated(() => while single.size > length { single.pop() })
-    expect sim.bytes_allocated(() => { whole.truncate(length) }) == for_pops
+    for_cuts = sim.bytes_allocated(() => while whole.truncate(length) > 0 {})
+    expect for_cuts == for_pops and whole.size == single.size
   }
 }

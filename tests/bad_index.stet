@@ -45,5 +45,5 @@ pub fn punch_in(edit vector: ChunkedVector<Int>, start: Int, buffer: [Int]) {
 pub fn undo(edit vector: ChunkedVector<Int>, length: Int) {
   claim length >= 0
 
-  vector.truncate(length)
+  _ = vector.truncate(length)
 }

@@ -42,7 +42,7 @@ test "a negative length is a bad index, even for an empty vector" {
   length = each(-1, Int.min_value())
   expect tasks.isolated(() => {
     var vector = counting_to(size)
-    vector.truncate(length)
+    _ = vector.truncate(length)
   }) fails tasks.StopReport(_)
 }
 
@@ -77,9 +77,9 @@ test "a cut of 65,536 items reaches its length, and one of 65,537 stops short" {
   expect vector.truncate(length) == 1 - length and counts_to(vector, length)
 }
 
-test "a cut's count can be ignored" {
+test "a cut's count can be dropped on purpose" {
   var vector = counting_to(20)
-  vector.truncate(3)
+  _ = vector.truncate(3)
   expect counts_to(vector, 3)
 }
 

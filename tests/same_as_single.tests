@@ -185,7 +185,7 @@ test "they agree on a cut from every size, which may begin or end during a rebui
   pair.compare_items()
 }
 
-test "they agree on cuts that are long enough to rebuild the directory several times" {
+test "they agree on runs of cuts that rebuild the directory several times" {
   var pair = Pair.new(make_int)
   for length in [299_999, 150_000, 65_536, 0] {
     pair.append(300_000 - pair.single.size)

@@ -80,7 +80,7 @@ fn most_steps_by_cuts(peak: Size, count: Size) -> Int {
   var vector = ChunkedVector<Int>.new(), most = 0
   vector.append(List.filled(peak, 0))
   while vector.size >= count {
-    most = max(most, steps_in(() => { vector.truncate(vector.size - count) }))
+    most = max(most, steps_in(() => { _ = vector.truncate(vector.size - count) }))
   }
 
   most
@@ -112,6 +112,6 @@ test "cutting numbers takes no more steps than taking them by buffers" {
   size = each(1000, 300_000)
   var buffer = List.filled(each(1, 64, 4096), 0)
   expect steps_to_empty(size, (edit vector) => {
-    vector.truncate(max(vector.size - buffer.size, 0))
+    _ = vector.truncate(max(vector.size - buffer.size, 0))
   }) <= steps_to_empty(size, (edit vector) => { _ = vector.take_into(edit buffer) })
 }

@@ -78,7 +78,7 @@ fn erase_by_cuts(minutes: Int) {
   var tracks = Tracks.new(8, i32(1), item_bytes: 4)
   tracks.record_to(minutes * 60 * 48_000 * 8 * 4)
   for seconds in reverse 0..minutes * 60 {
-    for edit vector in tracks.vectors { vector.truncate(seconds * 48_000) }
+    for edit vector in tracks.vectors { _ = vector.truncate(seconds * 48_000) }
     tracks.check_waiting(most_waiting)
   }
 }
