@@ -1,0 +1,16 @@
+#!/bin/sh
+# Runs each case of erasing/in_turn.stet in a process of its own, so that it starts with a new heap.
+set -eu
+if [ "$(uname)" != Linux ]; then
+  echo "it reads the resident memory as Linux reports it" > "$SKIP_FILE"
+  exit 0
+fi
+
+stet build test/erasing/in_turn.stet -o tmp/in_turn
+for tracks in 8 2; do
+  for minutes in 20 10; do
+    for order in forward reverse; do
+      for way in pops cuts; do tmp/in_turn "$tracks" "$minutes" "$order" "$way"; done
+    done
+  done
+done
