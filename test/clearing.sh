@@ -14,3 +14,5 @@ for tracks in 8 2; do
     done
   done
 done
+
+for seed in 1 2 3 4; do tmp/in_turn "$seed"; done

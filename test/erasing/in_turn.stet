@@ -1,6 +1,7 @@
 // Records tracks side by side, and empties them out of step. That leaves the memory that's freed
 // among blocks that are still in use.
 import chunked_vector { ChunkedVector }
+import random
 import ./resident { Gauge, largest_lump }
 
 type Track = ChunkedVector<i32>
@@ -33,10 +34,28 @@ fn empty_in_turn(count: Int, minutes: Int, is_reversed: Bool, way: Way) {
   for edit track in tracks { shorten(edit track, 0, way, edit gauge) }
 }
 
+// Draws the number of tracks and their length. Then it shortens one drawn track at a time, by a
+// drawn amount, until all are empty.
+fn empty_in_any_order(seed: Int) {
+  var rng = random.new(seed)
+  var tracks = record(count: 2 + rng.below(11), minutes: 5 + rng.below(10)), gauge = Gauge.new()
+  longest = tracks[0].size
+  while tracks.any(track => not track.is_empty()) {
+    edit track = tracks[rng.below(tracks.size)]
+    way = rng.choice(Way.all) else never
+    shorten(edit track, max(track.size - rng.below(longest), 0), way, edit gauge)
+  }
+}
+
 fn number(word: Str) -> Int { word.to_int() else panic("that isn't a number") }
 
 fn main() {
-  [count, minutes, order, way] = Env.args() else panic("give TRACKS MINUTES ORDER WAY")
-  chosen = Way.from_name(way) else panic("the way is pops or cuts")
-  empty_in_turn(number(count), number(minutes), is_reversed: order == "reverse", chosen)
+  match Env.args()[..] {
+    [seed] => empty_in_any_order(number(seed))
+    [count, minutes, order, way] => {
+      chosen = Way.from_name(way) else panic("the way is pops or cuts")
+      empty_in_turn(number(count), number(minutes), is_reversed: order == "reverse", chosen)
+    }
+    else => panic("give SEED, or TRACKS MINUTES ORDER WAY")
+  }
 }
