@@ -96,7 +96,8 @@ Where the proofs stop:
 ## What's only tested
 - **That the counters match real memory, and that no block is reallocated.** test/heap.stet compares the heap with the counters after every call, in an optimized native build. It goes to 20 million Ints and back, and wanders up and down with bytes, wide records and items that own memory. It also grows clones, drops vectors, and grows 4,000 small ones side by side. A JavaScript build gives no such promise, and the bound on copying doesn't hold there. It can't reserve room in the directory or in a block of Ints, so the engine may copy one as it grows.
 - **That a push or a pop of Ints asks for no memory but what the counters show.** tests/allocations.tests counts the bytes that each call asks for, up to 30 million items and back, even if it frees as many.
-- **That emptying a vector gives its memory back a little at a time.** On Linux, test/erasing.sh reads the resident memory as it erases recordings of up to 20 minutes, and drawn sessions of up to 1 GB. What's still to be given back has to stay under a limit that doesn't depend on the length. It erases all the tracks together. Tracks that were recorded together and are erased one after another break this rule: with 8 tracks of ten minutes, one pop gave back 384 MB, and the slowest callback took 18 ms. REVIEWS.md has the case.
+- **That emptying a vector gives its memory back a little at a time,** within the limits under "Giving memory back". On Linux, test/erasing.sh reads the resident memory as it erases up to 8 tracks together, in recordings of up to 20 minutes and drawn sessions of up to 1 GB. What's still to be given back has to stay under a limit that doesn't depend on the length, and a callback that cuts every track may give back 96 MB at most.
+- **That with `tasks`, tracks can be cleared in any order.** test/clearing.sh empties 2 to 12 tracks of up to 20 minutes, in turn and in drawn orders, by pops and by cuts. The resident memory may fall by 96 MB at most, and a second recording has to reuse what was kept. No test reads the clock.
 - **That a push or a pop does no other work that grows with the size.** By the runtime's own count of steps, the slowest is the same up to 300,000 items as up to 5,000.
 - **That a call on a buffer or a range asks for no other memory, and does no work that grows with the size.** In tests/allocations.tests it asks for the same bytes as single pushes or pops, and at most one copy of each item that owns memory. test/heap.stet and test/erasing.sh run buffers too. By the count of steps, each item costs at most twice the slowest push or pop, up to 300,000 items.
 - **That a cut drops each removed item once, frees what it owned and copies none.** tests/cuts.tests records the items' cleanups, and test/heap.stet reads the heap. In tests/allocations.tests a cut asks for the same bytes as single pops. By the count of steps, each item costs at most twice the slowest pop, up to 300,000 items, and cutting Ints costs no more than taking them by buffers. No cut takes more steps than 65,536 pops, up to 10 million items.
@@ -145,16 +146,26 @@ Two more benchmarks time whole programs. bench/recorder.stet records, plays, edi
 | Recorder | 3 to 5 s | 931 MB | 0.9 ms while recording, and 0.9 ms while erasing |
 | Control loop | 0.6 to 0.8 s | 3.3 MB | 0.1 ms |
 
-Those slowest times include the machine's noise. `sh bench/callbacks.sh` leaves it out, by taking each callback's least time over five runs. It records 8 tracks of 32-bit samples at 48 kHz and then erases them, 64 samples from each in a callback, which has 1.33 ms.
+Those slowest times include the machine's noise. `sh bench/callbacks.sh` leaves it out, by taking each callback's least time over five runs. It records 8 tracks of 32-bit samples at 48 kHz, 64 samples to each in a callback, which has 1.33 ms. Then it erases them.
 
-| Recording | Slowest while recording | Slowest while erasing |
-|-|-:|-:|
-| 1 minute | 0.1 ms | 0.2 to 0.3 ms |
-| 10 minutes | 0.2 to 0.4 ms | 0.5 to 1.0 ms |
-| 20 minutes | 0.2 to 0.5 ms | 0.2 to 0.3 ms |
+| Slowest callback | 1 minute | 10 minutes | 20 minutes | 20 minutes, with `tasks` |
+|-|-:|-:|-:|-:|
+| Recording | 0.1 ms | 0.3 ms | 0.3 to 0.7 ms | 0.3 ms |
+| Erasing together, by 64 pops from each | 0.2 ms | 0.7 ms | 0.2 ms | 0.1 ms |
+| Erasing together, by cutting each to 0 | 1.6 ms | 0.6 ms | 0.8 ms | 0.6 ms |
+| Erasing in turn, by 64 pops | 1.6 ms | 18 ms | 29 ms | 0.05 ms |
 
 The package bounds its own work, but not the allocator's or the system's. A push or a pop may allocate or free one block and one directory, and a cut or a call with a buffer does what all of its pushes or pops would. Most of the recorder's callbacks take 1 or 2 µs. The slowest wait for the system to supply a fresh 2 MB page, or for the allocator to give memory back, and in some runs they take over 2 ms.
 
-The allocator gives back about 16 MB at a time, however long the recording is, or up to 96 MB once the heap has shrunk and grown again. That's slowest near the end of an erasing, since the heap's first 32 MB are in small pages. It only gives back the top of its heap, so anything else that your program allocated during a recording can hold back the blocks below it, until that's freed too. A program that uses `tasks` has another allocator, which may keep the memory for longer, and there the slowest callback while erasing took about 0.1 ms.
-
 A List that grows waits for pages too, so measure on your own target. If your deadline allows no allocation at all, use a fixed buffer.
+
+## Giving memory back
+The vector releases each block on time, but the allocator decides when the system gets that memory, and a large lump is a long pause. These figures are for Linux.
+
+**One track, or up to 8 that are recorded and erased together,** give back about 16 MB at a time, and at most 96 MB, however long the recording is. That's slowest near the end of an erasing, since the heap's first 32 MB are in small pages. More tracks give back more at once.
+
+**Tracks that are cleared one after another pause, unless the program uses `tasks`.** The allocator only gives back the top of its heap as it goes. Memory that's freed below something still in use waits until there's about as much of it as there is in use, and then it goes in one call. So a single pop or cut can give back about half of all that the program held: 631 MB for 8 tracks of twenty minutes. Anything else that you allocate during a recording, and keep, holds back the blocks below it in the same way.
+
+No package can prevent that and keep the other promises here. Plain Lists of the blocks' size do the same, with no vector or directory among them. Blocks would have to be about 16 MB to go back singly, and closing the gaps would move items. A package could force the other allocator on your whole program, but without your own tasks that one gave nothing back at all.
+
+**To clear tracks in any order, use `tasks`.** Any call will do, though an import alone won't. So if you have none, add `import tasks`, and begin `main` with `_ = tasks.yield_now()`. The program then has another allocator, which may keep freed memory for reuse, and gives it back from another thread a few seconds later. While that thread is busy, a cut of 65,536 took up to 1.3 ms for tracks of ten minutes, and 3 ms for an hour. So if your deadline is as short, remove at most 256 items in a callback, which took under 0.6 ms even for an hour.

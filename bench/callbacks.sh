@@ -1,12 +1,12 @@
 #!/bin/sh
-# Prints the slowest callback while recording and while erasing, at three lengths. To leave out the
-# machine's noise, it takes each callback's least time over five runs. Run it from the project's top.
+# Prints the slowest callback while recording and while erasing, for each allocator, way of erasing
+# and length. To leave out the machine's noise, it takes each callback's least time over five runs.
+# Run it from the project's top.
 set -eu
-stet build bench/callbacks.stet -o tmp/callbacks
 
-for minutes in 1 10 20; do
-  for _ in 1 2 3 4 5; do tmp/callbacks "$minutes"; done > tmp/callbacks.txt
-  awk -v minutes="$minutes" '
+measure() {
+  for _ in 1 2 3 4 5; do "tmp/$1" "$3" "$2"; done > tmp/callbacks.txt
+  awk -v way="$2" -v minutes="$3" '
     { callback = $1 " " $2 }
     runs[callback]++ == 0 || $3 < least[callback] { least[callback] = $3 }
 
@@ -14,7 +14,14 @@ for minutes in 1 10 20; do
     runs[callback] == 5 && least[callback] > slowest[$1] { slowest[$1] = least[callback]; size[$1] = $2 }
 
     END {
-      printf "%2d min: %4d us while recording, %4d us while erasing (at %d samples)\n",
-        minutes, slowest["recording"], slowest["erasing"], size["erasing"]
+      printf "%-8s %2d min: %4d us while recording, %5d us while erasing (at %d samples)\n",
+        way, minutes, slowest["recording"], slowest["erasing"], size["erasing"]
     }' tmp/callbacks.txt
+}
+
+for program in callbacks callbacks_with_tasks; do
+  stet build "bench/$program.stet" -o "tmp/$program"
+  for way in together by_cuts in_turn; do
+    for minutes in 1 10 20; do measure "$program" "$way" "$minutes"; done
+  done
 done

@@ -1,8 +1,10 @@
 // Records tracks side by side, and empties them out of step. That leaves the memory that's freed
-// among blocks that are still in use.
+// among blocks that are still in use. So this uses tasks, as README.md says to, and without them
+// every case would give back over 100 MB at once.
 import chunked_vector { ChunkedVector }
 import random
-import ./resident { Gauge, largest_lump }
+import tasks
+import ./resident { Gauge, largest_lump, resident_bytes }
 
 type Track = ChunkedVector<i32>
 type Way = pops | cuts
@@ -30,8 +32,16 @@ fn shorten(edit track: Track, length: Int, way: Way, edit gauge: Gauge) {
 
 fn empty_in_turn(count: Int, minutes: Int, is_reversed: Bool, way: Way) {
   var tracks = record(count, minutes), gauge = Gauge.new()
+  peak = resident_bytes()
   if is_reversed { tracks.reverse() }
   for edit track in tracks { shorten(edit track, 0, way, edit gauge) }
+
+  // What the allocator has kept has to serve the next recording.
+  tracks = record(count, minutes)
+  if resident_bytes() > peak + largest_lump { panic("freed memory wasn't reused") }
+
+  // Without a later use, the tracks would be dropped before the memory is read.
+  if tracks.any(track => track.size != minutes * 60 * 48_000) { panic("samples are missing") }
 }
 
 // Draws the number of tracks and their length. Then it shortens one drawn track at a time, by a
@@ -50,6 +60,7 @@ fn empty_in_any_order(seed: Int) {
 fn number(word: Str) -> Int { word.to_int() else panic("that isn't a number") }
 
 fn main() {
+  _ = tasks.yield_now()
   match Env.args()[..] {
     [seed] => empty_in_any_order(number(seed))
     [count, minutes, order, way] => {
