@@ -11,4 +11,5 @@ for minutes in 1 10 20; do tmp/erasing minutes "$minutes"; done
 tmp/erasing buffers 10
 tmp/erasing cuts 10
 for minutes in 10 20; do tmp/erasing clear "$minutes"; done
+tmp/erasing lists 60
 for seed in 1 2 3 4; do tmp/erasing seed "$seed"; done

@@ -99,6 +99,17 @@ fn clear_by_cuts(minutes: Int, callbacks: Int, last_count: Int) {
   if tracks.bytes() > 0 { panic("the tracks aren't empty") }
 }
 
+// Keeps a recording as a List for each 512 samples.
+fn erase_lists(minutes: Int) {
+  var track = ChunkedVector<List<i32>>.new()
+  for _ in 0..minutes * 60 * 48_000 / 512 { track.push(List.filled(512, i32(1))) }
+
+  var gauge = Gauge.new()
+  while track.pop() is not none {
+    if track.size % 64 == 0 { gauge.check_fall(largest_lump) }
+  }
+}
+
 // Draws the number of tracks, a head start for each, and three takes of up to 1 GB. Part of each
 // take is erased before the next, and at last everything is.
 fn erase_a_session<T: Owned + Copy>(item: T, item_bytes: Int, edit rng: random.Rng) {
@@ -132,6 +143,7 @@ fn main() {
     "cuts" => erase_by_cuts(number)
     "clear" if number == 10 => clear_by_cuts(10, callbacks: 440, last_count: 29_696)
     "clear" if number == 20 => clear_by_cuts(20, callbacks: 879, last_count: 59_392)
+    "lists" => erase_lists(number)
     "seed" => erase_sessions(number)
     else => panic("there's no such job")
   }
