@@ -96,7 +96,7 @@ Where the proofs stop:
 ## What's only tested
 - **That the counters match real memory, and that no block is reallocated.** test/heap.stet compares the heap with the counters after every call, in an optimized native build. It goes to 20 million Ints and back, and wanders up and down with bytes, wide records and items that own memory. It also grows clones, drops vectors, and grows 4,000 small ones side by side. A JavaScript build gives no such promise, and the bound on copying doesn't hold there. It can't reserve room in the directory or in a block of Ints, so the engine may copy one as it grows.
 - **That a push or a pop of Ints asks for no memory but what the counters show.** tests/allocations.tests counts the bytes that each call asks for, up to 30 million items and back, even if it frees as many.
-- **That emptying a vector gives its memory back a little at a time,** within the limits under "Giving memory back". On Linux, test/erasing.sh reads the resident memory as it erases up to 8 tracks together, in recordings of up to 20 minutes and drawn sessions of up to 1 GB. What's still to be given back has to stay under a limit that doesn't depend on the length, and a callback that cuts every track may give back 96 MB at most.
+- **That emptying a vector gives its memory back a little at a time,** within the limits under "Giving memory back". On Linux, test/erasing.sh reads the resident memory as it erases up to 8 tracks together, in recordings of up to 20 minutes and drawn sessions of up to 1 GB. What's still to be given back has to stay under a limit that doesn't depend on the length, and a callback that cuts every track may give back 96 MB at most. It also checks the limit for items that own memory, on up to two hours of Lists.
 - **That with `tasks`, tracks can be cleared in any order.** test/clearing.sh empties 2 to 12 tracks of up to 20 minutes, in turn and in drawn orders, by pops and by cuts. The resident memory may fall by 96 MB at most, and a second recording has to reuse what was kept. No test reads the clock.
 - **That a push or a pop does no other work that grows with the size.** By the runtime's own count of steps, the slowest is the same up to 300,000 items as up to 5,000.
 - **That a call on a buffer or a range asks for no other memory, and does no work that grows with the size.** In tests/allocations.tests it asks for the same bytes as single pushes or pops, and at most one copy of each item that owns memory. test/heap.stet and test/erasing.sh run buffers too. By the count of steps, each item costs at most twice the slowest push or pop, up to 300,000 items.
@@ -169,3 +169,5 @@ The vector releases each block on time, but the allocator decides when the syste
 No package can prevent that and keep the other promises here. Plain Lists of the blocks' size do the same, with no vector or directory among them. Blocks would have to be about 16 MB to go back singly, and closing the gaps would move items. A package could force the other allocator on your whole program, but without your own tasks that one gave nothing back at all.
 
 **To clear tracks in any order, use `tasks`.** Any call will do, though an import alone won't. So if you have none, add `import tasks`, and begin `main` with `_ = tasks.yield_now()`. The program then has another allocator, which may keep freed memory for reuse, and gives it back from another thread a few seconds later. While that thread is busy, a cut of 65,536 took up to 1.3 ms for tracks of ten minutes, and 3 ms for an hour. So if your deadline is as short, remove at most 256 items in a callback, which took under 0.6 ms even for an hour.
+
+**Memory that items own isn't covered.** Those limits are for the vector's own blocks and directory. If the items are Lists or Texts, one pop may give back half of all the memory that they and the vector take up, plus the 96 MB, just as with a plain List. An hour of sound in Lists of 512 samples gave back 345 MB in 5 ms. So use plain items in a callback: keep the samples themselves in the vector, and move them with `append` and `take_into`.

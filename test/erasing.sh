@@ -11,5 +11,6 @@ for minutes in 1 10 20; do tmp/erasing minutes "$minutes"; done
 tmp/erasing buffers 10
 tmp/erasing cuts 10
 for minutes in 10 20; do tmp/erasing clear "$minutes"; done
-tmp/erasing lists 60
+for minutes in 10 60 120; do tmp/erasing lists "$minutes"; done
+tmp/erasing samples 60
 for seed in 1 2 3 4; do tmp/erasing seed "$seed"; done

@@ -99,14 +99,26 @@ fn clear_by_cuts(minutes: Int, callbacks: Int, last_count: Int) {
   if tracks.bytes() > 0 { panic("the tracks aren't empty") }
 }
 
-// Keeps a recording as a List for each 512 samples.
+// Keeps a recording as a List for each 512 samples. Half of the heap may go back at once.
 fn erase_lists(minutes: Int) {
   var track = ChunkedVector<List<i32>>.new()
   for _ in 0..minutes * 60 * 48_000 / 512 { track.push(List.filled(512, i32(1))) }
 
+  limit = largest_lump + resident_bytes() / 2
   var gauge = Gauge.new()
   while track.pop() is not none {
-    if track.size % 64 == 0 { gauge.check_fall(largest_lump) }
+    if track.size % 64 == 0 { gauge.check_fall(limit) }
+  }
+}
+
+// Keeps the same recording as plain samples, which README.md recommends.
+fn erase_plain_samples(minutes: Int) {
+  var track = ChunkedVector<i32>.new(), buffer = [i32(1); 512]
+  for _ in 0..minutes * 60 * 48_000 / 512 { track.append(buffer) }
+
+  var gauge = Gauge.new()
+  while track.take_into(edit buffer) > 0 {
+    if track.size % (64 * 512) == 0 { gauge.check_fall(largest_lump) }
   }
 }
 
@@ -144,6 +156,7 @@ fn main() {
     "clear" if number == 10 => clear_by_cuts(10, callbacks: 440, last_count: 29_696)
     "clear" if number == 20 => clear_by_cuts(20, callbacks: 879, last_count: 59_392)
     "lists" => erase_lists(number)
+    "samples" => erase_plain_samples(number)
     "seed" => erase_sessions(number)
     else => panic("there's no such job")
   }
