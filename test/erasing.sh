@@ -14,3 +14,6 @@ for minutes in 10 20; do tmp/erasing clear "$minutes"; done
 for minutes in 10 60 120; do tmp/erasing lists "$minutes"; done
 tmp/erasing samples 60
 for seed in 1 2 3 4; do tmp/erasing seed "$seed"; done
+
+stet build test/erasing/wide.stet -o tmp/wide
+tmp/wide
