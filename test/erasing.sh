@@ -17,3 +17,4 @@ for seed in 1 2 3 4; do tmp/erasing seed "$seed"; done
 
 stet build test/erasing/wide.stet -o tmp/wide
 tmp/wide
+for seed in 1 2 3; do tmp/wide "$seed"; done
