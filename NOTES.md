@@ -2,6 +2,7 @@
 
 ## Open questions
 - Is it all right that clearing tracks out of step needs `tasks`? No package can prevent that pause and still keep rules 3, 4 and 13 and give memory back, as README.md explains. The package could switch every importer to the other allocator, by a call of `parallel`, but a program without tasks would then get no memory back. So rule 9 is narrowed, and the choice is left to the program.
+- Should a handover to an isolated task be refused, at the price of every other port? A `secret` field in the vector makes the compiler refuse it, but also refuses plain ports and those between cores, which make no copy and work today. Nothing narrower was found, so handovers stay allowed, with the exception below.
 
 ## What must always hold
 1. I get back what I put in: every item is at the position where I pushed it, and pops come in reverse order. Editing one item changes no other.
@@ -21,6 +22,8 @@
 15. A cut never removes or changes an item before the length that I give.
 16. The count that a cut returns is exactly how much the size fell, and the counters and unused slots are those of that many pops. So the rules above hold for each item that it removes.
 17. However long my recording, a cut does no more than 65,536 pops would. It stops short of the length only when it has removed that many, so a loop that cuts again ends.
+
+A vector that's passed through a shared or locked port, into or out of an isolated task, is copied by the runtime. The copy breaks rules 2, 3, 7, 10 and 13, until it's restored as README.md says.
 
 ## Other rules
 - The first 256 items are in blocks of 16. After that, the size of a block doubles each time the index quadruples, so a chunk has at most 32 items up to index 1,023, and 64 up to 4,095.

@@ -51,7 +51,7 @@ fn main() {
 | `edit_chunks_in(start, end, (index, edit chunk) => …)` | Gives a closure the same slices to change in place, each with the index of its first item. |
 | `work()` | Counts the blocks allocated and released, the directory's rebuilds, and the entries that those moved and cleared. |
 | `unused()` | Counts the item slots and directory slots that are allocated and empty. |
-| `clone()` | Copies the vector. It's a unique type, so it's never copied unless you ask. |
+| `clone()` | Copies the vector. It's a unique type, so it's never copied unless you ask, or pass it to or from an isolated task (see "Sharing with an isolated task"). |
 
 A buffer is any slice, such as an array, a List or a part of one, and may be empty. The four calls that take one need items that can be copied. `take_into` and `read_into` leave the rest of the buffer as it was. A start may be from 0 to the size, and an end from the start to the size. Anything else panics as `at` does, even with an empty buffer.
 
@@ -87,7 +87,7 @@ Of buffers, ranges and cuts:
 - None of these calls returns for a bad start or end, or a negative length. Otherwise each one ends and doesn't panic, unless your closure does or you go past 2^56 items.
 
 Where the proofs stop:
-- They don't see real memory or time. That a push or a pop allocates nothing but the room that it counts is only tested. So is all that `append`, `overwrite`, `take_into` and `truncate` allocate and copy on their way to the right result. Your own `claim never allocates` will refuse `overwrite` even within the size, since it may append.
+- They don't see real memory or time, or the copy that's made in a handover to an isolated task. That a push or a pop allocates nothing but the room that it counts is only tested. So is all that `append`, `overwrite`, `take_into` and `truncate` allocate and copy on their way to the right result. Your own `claim never allocates` will refuse `overwrite` even within the size, since it may append.
 - They assume that memory doesn't run out, and that no counter passes 2^63.
 - They're checked for the item types and closures that this folder uses. The rules on `get`, `last`, edits, ranges, panics, ending and staying between n and n + 16 are proved for Ints, and the one on allocating in single reads for Texts. Your program proves the vector's invariants again for its own item types, which takes several seconds for each.
 - Your program doesn't repeat the proof that calls don't panic. So `stet add` and a release's report still count the package's guards, and its one call of `panic`, which no call reaches. `stet needs` lists one opt-out, `out_of_memory`, for the limit of 2^56.
@@ -101,10 +101,11 @@ Where the proofs stop:
 - **That a push or a pop does no other work that grows with the size.** By the runtime's own count of steps, the slowest is the same up to 300,000 items as up to 5,000.
 - **That a call on a buffer or a range asks for no other memory, and does no work that grows with the size.** In tests/allocations.tests it asks for the same bytes as single pushes or pops, and at most one copy of each item that owns memory. test/heap.stet and test/erasing.sh run buffers too. By the count of steps, each item costs at most twice the slowest push or pop, up to 300,000 items.
 - **That a cut drops each removed item once, frees what it owned and copies none.** tests/cuts.tests records the items' cleanups, and test/heap.stet reads the heap. In tests/allocations.tests a cut asks for the same bytes as single pops. By the count of steps, each item costs at most twice the slowest pop, up to 300,000 items, and cutting Ints costs no more than taking them by buffers. No cut takes more steps than 65,536 pops, up to 10 million items.
+- **That a vector in a shared port isn't copied, and that a copied one can be restored.** tests/handover.tests counts the bytes for the ways under "Sharing with an isolated task", and test/heap.stet checks each of 4,000 pushes from such a task.
 - That any mix of cuts and calls on buffers and ranges gives the same items and counters as single calls, for Ints and Texts, in tests/same_as_single.tests. test/long_recording.stet compares appending, taking and cutting over 28.8 million samples.
 - That `new` and `clone` don't reach the package's one `panic`. Their guards are proved. test/importer.sh checks that there's no second `panic`.
 - That the items, chunks and counters are exactly those of the plain, untuned vector in tests/plain_vector.tests, and that a clone's counters are a new vector's.
-- What an importer sees, by test/importer.sh. A bad index is blamed on the caller's own line, `stet check` of the example above reports no guard in the package and no loop that may not end, and a program that makes every call, or loops until a vector is full, empty or cut to a length, can be released. One that silently drops a cut's count is refused.
+- What an importer sees, by test/importer.sh. A bad index is blamed on the caller's own line, `stet check` of the first example reports no guard in the package and no loop that may not end, and a program that makes every call, or loops until a vector is full, empty or cut to a length, can be released. One that silently drops a cut's count is refused.
 
 The index that you give `at` or `chunk_from`, like a start, an end or a cut's length, is checked at run time, unless the compiler proves it. `stet check` refuses one that's certain to be bad, such as `samples.at(samples.size)`.
 
@@ -173,3 +174,31 @@ No package can prevent that and keep the other promises here. Plain Lists of the
 **To clear tracks in any order, use `tasks`.** Any call will do, though an import alone won't. So if you have none, add `import tasks`, and begin `main` with `_ = tasks.yield_now()`. The program then has another allocator, which may keep freed memory for reuse, and gives it back from another thread a few seconds later. While that thread is busy, a cut of 65,536 took up to 1.3 ms for tracks of ten minutes, and 3 ms for an hour. So if your deadline is as short, remove at most 256 items in a callback, which took under 0.6 ms even for an hour.
 
 **Memory that items own isn't covered.** Those limits are for the vector's own blocks and directory. If the items are Lists or Texts, one pop may give back half of all the memory that they and the vector take up, plus the 96 MB, just as with a plain List. An hour of sound in Lists of 512 samples gave back 345 MB in 5 ms. So use plain items in a callback: keep the samples themselves in the vector, and move them with `append` and `take_into`.
+
+## Sharing with an isolated task
+**Don't pass a vector through a shared or locked port, into or out of `tasks.isolated`.** That task has its own heap, so the runtime copies the vector, unique or not, which takes about 60 ms for ten minutes of samples. The copy has the right items, but has lost the room that was reserved in its lists. So a later push or append may reallocate the last block, and so move its items, or copy the whole directory. It then asks for memory that no counter shows, and `unused()` reports room that isn't there. That breaks rules 2, 3, 7, 10 and 13 in NOTES.md, and the proofs don't see it. The package can't detect the copy, and could only refuse it by keeping vectors out of every port.
+
+**Leave the vector in the port, and call its methods.** Then only their arguments and results are copied. A panic in such a method ends the program, so test an index there, or use `get`. A task that only reads can just capture the vector.
+
+```stet
+import audio/chunked_vector { ChunkedVector }
+import tasks
+
+shared port Recorder = Deck { push, eject }
+type Deck { track: ChunkedVector<i32> }
+fn Deck.push(edit self, sample: i32) { @track.push(sample) }
+fn Deck.eject(edit self) -> ChunkedVector<i32> { replace(edit @track, ChunkedVector.new()) }
+
+fn main() {
+  var track = ChunkedVector<i32>.new()
+  for _ in 0..48_000 { track.push(0) }
+  with Recorder = Deck { track } {
+    tasks.isolated(() => for _ in 0..4000 { Recorder.push(1) })
+    track = Recorder.eject()  // This is outside the isolated task, so it makes no copy.
+  }
+
+  Console.print("{track.size}")  // 52000
+}
+```
+
+**To restore a vector that was copied,** write `track = track.clone()`, in the task that will use it. That takes about 0.2 s for ten minutes, so do it outside a callback. Its counters start again. If the items can't be copied, pop them all onto a List, and then pop them from there into a new vector.

@@ -247,6 +247,26 @@ fn grow_in_a_crowd() {
   }
 }
 
+shared port Track = ChunkedVector<i32> { push }
+
+// A vector that stays in a shared port is in the heap of the task that provides it, which an
+// isolated task's readings include. A copy would have no room for the first push.
+fn record_from_an_isolated_task() {
+  var track = ChunkedVector<i32>.new()
+  for _ in 0..28_800_000 { track.push(1) }
+  with Track = track {
+    tasks.isolated(() => {
+      for size in 28_800_001..=28_804_000 {
+        left = bytes_left()
+        Track.push(1)
+        taken = left - bytes_left()
+        expected = if size == 28_803_073 { 32_768 + header_bytes } else { 0 }
+        if taken != expected { panic("the push to size {size} took {taken} bytes") }
+      }
+    })
+  }
+}
+
 fn main() {
   with_limit(1 << 30, () => grow_and_shrink())
   with_limit(1 << 30, () => wander(ints(), 200_000))
@@ -260,4 +280,5 @@ fn main() {
   with_limit(1 << 30, () => grow_and_cut(buffers(), 20_000, 37))
   with_limit(1 << 30, () => cut_voices())
   with_limit(1 << 30, () => grow_in_a_crowd())
+  with_limit(1 << 30, () => record_from_an_isolated_task())
 }

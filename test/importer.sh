@@ -102,14 +102,22 @@ says "^src/main.stet:7:.* error: unused"
 program_that_calls '_ = samples.truncate(1000 - Env.args().size)'
 succeeds stet release
 
-# The README's example prints what it says, and nothing is reported of the package or of its loop.
-sed -n '/^```stet$/,/^```$/p' "$package/README.md" | grep -v '^```' > src/main.stet
+# Runs one of README.md's examples, which has to print what its comments say.
+run_example() {
+  awk -v wanted="$1" '/^```/ { is_inside = /stet/ && ++count == wanted; next } is_inside' \
+    "$package/README.md" > src/main.stet
+  succeeds stet run
+  sed -n 's|.*Console.print.* // ||p' src/main.stet | diff - "$scratch/said"
+}
+
+# Nothing is reported of the package, or of the first example's loops.
+run_example 1
 succeeds stet check -v
 never_says "audio.chunked_vector"
 never_says "may-not-terminate"
-succeeds stet run
-sed -n 's|.*Console.print.* // ||p' src/main.stet | diff - "$scratch/said"
 succeeds stet release
+
+run_example 2
 
 # A program that makes every call, on items of its own, can be released under both `must` lines.
 cat > src/main.stet <<'END'
