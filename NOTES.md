@@ -13,7 +13,7 @@
 6. Walking the chunks shows me every item once, in order.
 7. The counters tell me the truth about the work done and the slots unused.
 8. A valid call never panics. If I give a bad index, the error or the panic names my line, and not one in the package.
-9. Emptying a vector gives its own blocks and directory back a little at a time, and not in a lump that grows with what it held. Wider items make larger lumps, up to README.md's limit, and memory that the items own isn't covered. A program with tasks may keep freed memory for reuse, and there I can clear tracks in any order. Without tasks, the rule holds for one vector, or for up to 8 tracks of samples that are recorded and emptied together, if I keep nothing else that was allocated meanwhile.
+9. Emptying a vector gives its own blocks and directory back a little at a time, and not in a lump that grows with what it held. Wider items make larger lumps, up to README.md's limit, and memory that the items own isn't covered. A program with tasks may keep freed memory for reuse, and there I can clear tracks in any order. Without tasks, the rule holds for one vector, or for up to 8 tracks of samples that are recorded and emptied in step, if I keep nothing else that was allocated meanwhile.
 10. A push or a pop asks for memory only when the counters show a new block or a rebuild.
 11. A push never gives up while there's memory and the vector is below its limit of 2^56 slots.
 12. A call with a buffer does just what the same calls would do an item at a time, down to the counters, and touches nothing outside its range, in the vector or in the buffer. So the rules above hold for each item that it appends or takes.

@@ -55,7 +55,7 @@ fn main() {
 
 A buffer is any slice, such as an array, a List or a part of one, and may be empty. The four calls that take one need items that can be copied. `take_into` and `read_into` leave the rest of the buffer as it was. A start may be from 0 to the size, and an end from the start to the size. Anything else panics as `at` does, even with an empty buffer.
 
-A long cut stops short of its length, so that it fits in a callback. To finish it, cut to the same length in each callback until `size <= length`. Outside a callback, use a loop as the example does, which `must terminate` accepts. The compiler refuses a cut whose count is silently dropped, so write `_ = track.truncate(length)` if you go by the size. `truncate` works for any item, and copies none. If items have cleanups, it runs them in no promised order.
+A long cut stops short of its length, so that it doesn't give all its memory back at once. To finish it, cut to the same length in each callback until `size <= length`. Outside a callback, use a loop as the example does, which `must terminate` accepts. The compiler refuses a cut whose count is silently dropped, so write `_ = track.truncate(length)` if you go by the size. `truncate` works for any item, and copies none. If items have cleanups, it runs them in no promised order.
 
 A cut, or a call on a buffer or a range, takes time in proportion to its items. The others take constant time, apart from `clone`, walking all the chunks, and dropping the vector. demo/main.stet records, plays and punches in some sound by buffers, and cuts it back. Build it with `stet build demo/main.stet -o tmp/demo`.
 
@@ -97,7 +97,7 @@ Where the proofs stop:
 - **That the counters match real memory, and that no block is reallocated.** test/heap.stet compares the heap with the counters after every call, in an optimized native build. It goes to 20 million Ints and back, and wanders up and down with bytes, wide records and items that own memory. It also grows clones, drops vectors, and grows 4,000 small ones side by side. A JavaScript build gives no such promise, and the bound on copying doesn't hold there. It can't reserve room in the directory or in a block of Ints, so the engine may copy one as it grows.
 - **That a push or a pop of Ints asks for no memory but what the counters show.** tests/allocations.tests counts the bytes that each call asks for, up to 30 million items and back, even if it frees as many.
 - **That emptying a vector gives its memory back a little at a time,** within the limits under "Giving memory back". On Linux, test/erasing.sh reads the resident memory as it erases up to 8 tracks together, in recordings of up to 20 minutes and drawn sessions of up to 1 GB. What's still to be given back has to stay under a limit that doesn't depend on the length, and a callback that cuts every track may give back 96 MB at most. It also checks the limit for plain items, at sizes from 1 byte to 1 MB, and the one for items that own memory, on up to two hours of Lists.
-- **That with `tasks`, tracks can be cleared in any order.** test/clearing.sh empties 2 to 12 tracks of up to 20 minutes, in turn and in drawn orders, by pops and by cuts. The resident memory may fall by 96 MB at most, and a second recording has to reuse what was kept. No test reads the clock.
+- **That with `tasks`, tracks can be cleared in any order.** test/clearing.sh empties 2 and 8 tracks of up to 20 minutes in turn, and drawn numbers of tracks in drawn orders, by pops and by cuts. The resident memory may fall by 96 MB at most, and a second recording has to reuse what was kept. No test reads the clock.
 - **That a push or a pop does no other work that grows with the size.** By the runtime's own count of steps, the slowest is the same up to 300,000 items as up to 5,000.
 - **That a call on a buffer or a range asks for no other memory, and does no work that grows with the size.** In tests/allocations.tests it asks for the same bytes as single pushes or pops, and at most one copy of each item that owns memory. test/heap.stet and test/erasing.sh run buffers too. By the count of steps, each item costs at most twice the slowest push or pop, up to 300,000 items.
 - **That a cut drops each removed item once, frees what it owned and copies none.** tests/cuts.tests records the items' cleanups, and test/heap.stet reads the heap. In tests/allocations.tests a cut asks for the same bytes as single pops. By the count of steps, each item costs at most twice the slowest pop, up to 300,000 items, and cutting Ints costs no more than taking them by buffers. No cut takes more steps than 65,536 pops, up to 10 million items.
@@ -163,15 +163,15 @@ A List that grows waits for pages too, so measure on your own target. If your de
 ## Giving memory back
 The vector releases each block on time, but the allocator decides when the system gets that memory, and a large lump is a long pause. These figures are for Linux.
 
-**One vector of n plain items gives back at most 96 MB in a call, plus the size of 65,536 + 4√n items, plus those that the call removes.** That's for any size of item. Released blocks wait below the directory until it moves, which it does for every 65,536 items. So with 225,000 items, the limit for a pop is 228 MB if they're 2 KB each, and 360 MB if they're 4 KB.
+**One vector of n plain items gives back at most 96 MB in a call, plus the size of 65,536 + 4√n items, plus those that the call removes.** That's for any size of item, if you keep nothing else that was allocated as it grew. Released blocks wait below the directory until it moves, which it does for every 65,536 items. So with 225,000 items, the limit for a pop is 228 MB if they're 2 KB each, and 360 MB if they're 4 KB.
 
-**Up to 8 tracks of 32-bit samples that are recorded and erased together** give back about 16 MB at a time, and at most 96 MB, however long the recording is. That's slowest near the end of an erasing, since the heap's first 32 MB are in small pages. With more tracks or wider items, there's no such figure: 16 tracks of 64-byte items gave back 681 MB at once.
+**Up to 8 tracks of 32-bit samples that are recorded and erased in step** give back about 16 MB at a time, and at most 96 MB, however long the recording is. That's slowest near the end of an erasing, since the heap's first 32 MB are in small pages. With more tracks or wider items, there's no such figure: 16 tracks of 64-byte items gave back 681 MB at once.
 
 **Tracks that are cleared one after another pause, unless the program uses `tasks`.** The allocator only gives back the top of its heap as it goes. Memory that's freed below something still in use waits until there's about as much of it as there is in use, and then it goes in one call. So a single pop or cut can give back about half of all that the program held: 631 MB for 8 tracks of twenty minutes. Anything else that you allocate during a recording, and keep, holds back the blocks below it in the same way.
 
 No package can prevent that and keep the other promises here. Plain Lists of the blocks' size do the same, with no vector or directory among them. Blocks would have to be about 16 MB to go back singly, and closing the gaps would move items. A package could force the other allocator on your whole program, but without your own tasks that one gave nothing back at all.
 
-**To clear tracks in any order, use `tasks`.** Any call will do, though an import alone won't. So if you have none, add `import tasks`, and begin `main` with `_ = tasks.yield_now()`. The program then has another allocator, which may keep freed memory for reuse, and gives it back from another thread a few seconds later. While that thread is busy, a cut of 65,536 took up to 1.3 ms for tracks of ten minutes, and 3 ms for an hour. So if your deadline is as short, remove at most 256 items in a callback, which took under 0.6 ms even for an hour.
+**To clear tracks in any order, use `tasks`.** An import alone isn't enough. If your program starts no tasks, add `import tasks`, and begin `main` with `_ = tasks.yield_now()`. The program then has another allocator, which may keep freed memory for reuse, and gives it back from another thread a few seconds later. While that thread is busy, a cut of 65,536 took up to 1.3 ms for tracks of ten minutes, and 3 ms for an hour. So if your deadline is as short, remove at most 256 items in a callback, which took under 0.6 ms even for an hour.
 
 **Memory that items own isn't covered.** Those limits are for the vector's own blocks and directory. If the items are Lists or Texts, one pop may give back half of all the memory that they and the vector take up, plus the 96 MB, just as with a plain List. An hour of sound in Lists of 512 samples gave back 345 MB in 5 ms. So use plain items in a callback: keep the samples themselves in the vector, and move them with `append` and `take_into`.
 

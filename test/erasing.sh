@@ -1,5 +1,6 @@
 #!/bin/sh
-# Runs each case of erasing/main.stet in a process of its own, so that it starts with a new heap.
+# Runs each case of erasing/main.stet and erasing/wide.stet in a process of its own, so that it
+# starts with a new heap.
 set -eu
 if [ "$(uname)" != Linux ]; then
   echo "it reads the resident memory as Linux reports it" > "$SKIP_FILE"

@@ -1,6 +1,6 @@
 // Records tracks side by side, and empties them out of step. That leaves the memory that's freed
 // among blocks that are still in use. So this uses tasks, as README.md says to, and without them
-// every case would give back over 100 MB at once.
+// it would give back hundreds of MB at once.
 import chunked_vector { ChunkedVector }
 import random
 import tasks

@@ -2,7 +2,7 @@
 // that the allocator can't give back yet goes in one lump later, and that's a long pause. So this
 // measures the memory that's waiting, which doesn't depend on the clock.
 //
-// It mustn't import runtime or tasks. A program that does has another allocator, which would keep
+// It mustn't import runtime or tasks. A program that does has another allocator, which may keep
 // all of it.
 import chunked_vector { ChunkedVector }
 import random
