@@ -176,7 +176,7 @@ No package can prevent that and keep the other promises here. Plain Lists of the
 **Memory that items own isn't covered.** Those limits are for the vector's own blocks and directory. If the items are Lists or Texts, one pop may give back half of all the memory that they and the vector take up, plus the 96 MB, just as with a plain List. An hour of sound in Lists of 512 samples gave back 345 MB in 5 ms. So use plain items in a callback: keep the samples themselves in the vector, and move them with `append` and `take_into`.
 
 ## Sharing with an isolated task
-**Don't pass a vector through a shared or locked port, into or out of `tasks.isolated`.** That task has its own heap, so the runtime copies the vector, unique or not, which takes about 60 ms for ten minutes of samples. The copy has the right items, but has lost the room that was reserved in its lists. So a later push or append may reallocate the last block, and so move its items, or copy the whole directory. It then asks for memory that no counter shows, and `unused()` reports room that isn't there. That breaks rules 2, 3, 7, 10 and 13 in NOTES.md, and the proofs don't see it. The package can't detect the copy, and could only refuse it by keeping vectors out of every port.
+**Don't pass a vector through a shared or locked port, into or out of `tasks.isolated`.** That task has its own heap, so the runtime copies the vector, unique or not, which takes about 60 ms for ten minutes of samples. The copy has the right items, but has lost the room that was reserved in its lists. So a later push or append may reallocate the last block, and so move its items, or copy the whole directory. It then asks for memory that no counter shows, and `unused()` reports room that isn't there. The proofs don't see that. The package can't detect the copy, and could only refuse it by keeping vectors out of every port.
 
 **Leave the vector in the port, and call its methods.** Then only their arguments and results are copied. A panic in such a method ends the program, so test an index there, or use `get`. A task that only reads can just capture the vector.
 
