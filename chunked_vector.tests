@@ -1,11 +1,4 @@
-import sim
-import tasks
-
-fn counting_to(size: Size) -> ChunkedVector<Int> {
-  var vector = ChunkedVector<Int>.new()
-  for n in 0..size { vector.push(n) }
-  vector
-}
+import ./tests/helpers { Ticket, counting_to, expect_bad_index, vector_of }
 
 test "an empty vector has nothing to get or pop" {
   var vector = ChunkedVector<Text>.new()
@@ -18,17 +11,10 @@ test "get finds nothing outside the vector" {
   expect vector.get(each(Int.min_value(), -1, vector.size, Int.max_value())) is none
 }
 
-test "at panics outside the vector" {
-  sim.allow_panics(1)
-  index = each(-1, 20)
-  expect tasks.isolated(() => counting_to(20).at(index)) fails tasks.StopReport(_)
-}
-
-test "at panics far outside the vector, and during a rebuild" {
-  sim.allow_panics(1)
-  size = each(0, 16, 225, 300)
+test "at panics outside the vector, near or far, and during a rebuild" {
+  size = each(0, 16, 20, 225, 300)
   index = each(Int.min_value(), -(1 << 32), -16, -1, size, size + 16, 1 << 56, Int.max_value())
-  expect tasks.isolated(() => counting_to(size).at(index)) fails tasks.StopReport(_)
+  expect_bad_index(size, (edit vector) => { _ = vector.at(index) })
 }
 
 test "an item can be changed in place" {
@@ -39,11 +25,8 @@ test "an item can be changed in place" {
   expect vector.at(3) == 103 and vector.at(20) == -1 and vector.pop() == 78
 }
 
-unique type Ticket { number: Int }
-
 test "it holds items that can't be copied" {
-  var vector = ChunkedVector<Ticket>.new()
-  for number in 0..500 { vector.push(Ticket { number }) }
+  var vector = vector_of(500, number => Ticket { number })
   for number in reverse 0..500 { expect vector.pop()?.number == number }
 }
 
@@ -105,9 +88,8 @@ test "a chunk can start partway through a block, and be changed in place" {
 }
 
 test "chunk_from panics outside the vector" {
-  sim.allow_panics(1)
   index = each(-1, 20)
-  expect tasks.isolated(() => counting_to(20).chunk_from(index).size) fails tasks.StopReport(_)
+  expect_bad_index(20, (edit vector) => { _ = vector.chunk_from(index) })
 }
 
 test "a chunk keeps its items as the vector grows past it and shrinks back" {

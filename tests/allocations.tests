@@ -2,6 +2,7 @@
 // leaves the heap's size as it was, so test/heap.stet wouldn't see it.
 import chunked_vector { ChunkedVector, Unused, Work }
 import sim
+import ./helpers { SmallSize, counting_to, counts_to, numbers, vector_of }
 
 const item_bytes = 8
 const entry_bytes = 24
@@ -13,8 +14,7 @@ fn pop_two_and_push_two(edit vector: ChunkedVector<Int>) {
 
 test "popping and pushing at a boundary asks for no memory" {
   (size, blocks, item_slots) = each((33, 3, 15), (1025, 41, 63), (1_048_577, 1529, 2047))
-  var vector = ChunkedVector<Int>.new()
-  for n in 0..size { vector.push(n) }
+  var vector = counting_to(size)
   pop_two_and_push_two(edit vector)
 
   rebuilds = vector.work().rebuilds
@@ -56,8 +56,6 @@ fn resize(edit vector: ChunkedVector<Int>, size: Int) {
   if vector.is_empty() { check_call(edit vector, 0) }
 }
 
-type SmallSize = Int where 0 <= it <= 1500
-
 test "each call asks for just what it counts, however the size wanders" (sizes: List<SmallSize>) {
   var vector = ChunkedVector<Int>.new()
   for size in sizes { resize(edit vector, size) }
@@ -79,20 +77,14 @@ test "each call asks for just what it counts, in a long vector" {
   for size in [30_000_000, 29_000_000, 29_500_000, 0] { resize(edit vector, size) }
 }
 
-fn counting_to(size: Size) -> ChunkedVector<Int> {
-  var vector = ChunkedVector<Int>.new()
-  vector.append(List.filled_by(size, n => n))
-  vector
-}
-
 test "taking 16 items at a boundary and appending them again asks for no memory" {
-  var vector = counting_to(1_048_577), buffer = [0; 16]
+  var vector = ChunkedVector<Int>.new(), buffer = [0; 16]
+  vector.append(numbers(0, 1_048_577))
   bytes = sim.bytes_allocated(() => {
     for _ in 0..1000 { vector.append(buffer[..vector.take_into(edit buffer)]) }
   })
 
-  expect bytes == 0 and vector.size == 1_048_577
-  for index in 0..vector.size { expect vector.at(index) == index }
+  expect bytes == 0 and counts_to(vector, 1_048_577)
   expect vector.work().blocks_allocated == 1529 and vector.work().blocks_released == 0
   expect vector.work().rebuilds == 14 and vector.unused().item_slots == 2047
 }
@@ -160,14 +152,10 @@ test "cutting back across a boundary and pushing again asks for no memory" {
   expect vector.work().blocks_allocated == 41 and vector.work().blocks_released == 0
 }
 
-fn names(count: Size) -> ChunkedVector<Text> {
-  var vector = ChunkedVector<Text>.new()
-  for n in 0..count { vector.push("the name of voice number {n}") }
-  vector
-}
+fn voice_name(n: Int) -> Text { "the name of voice number {n}" }
 
 test "a cut asks for just what its pops would, so it copies no item" {
-  var whole = names(100_000), single = names(100_000)
+  var whole = vector_of(100_000, voice_name), single = vector_of(100_000, voice_name)
   for length in [100_001, 99_999, 30_000, 1000, 250, 0] {
     for_pops = sim.bytes_allocated(() => while single.size > length { single.pop() })
     for_cuts = sim.bytes_allocated(() => while whole.truncate(length) > 0 {})

@@ -1,20 +1,12 @@
 // Examples of the calls that work on a buffer or a range.
 import chunked_vector { ChunkedVector, Unused, Work }
-import sim
-import tasks
-
-fn numbers(start: Int, end: Int) -> List<Int> { List.filled_by(end - start, n => start + n) }
-
-fn thousand() -> ChunkedVector<Int> {
-  var vector = ChunkedVector<Int>.new()
-  vector.append(numbers(0, 1000))
-  vector
-}
+import ./helpers { Ticket, counting_to, expect_bad_index, numbers, vector_of }
 
 fn items_of(vector: ChunkedVector<Int>) -> List<Int> {
   List.filled_by(vector.size, index => vector.at(index))
 }
 
+// Whether the counters are still those of `counting_to(1000)`.
 fn has_first_counters(vector: ChunkedVector<Int>) -> Bool {
   work = Work {
     blocks_allocated: 40,
@@ -27,20 +19,12 @@ fn has_first_counters(vector: ChunkedVector<Int>) -> Bool {
   vector.work() == work and vector.unused() == Unused { item_slots: 24, directory_slots: 25 }
 }
 
-fn expect_bad_index(call: fn(edit ChunkedVector<Int>)) {
-  sim.allow_panics(1)
-  expect tasks.isolated(() => {
-    var vector = thousand()
-    call(edit vector)
-  }) fails tasks.StopReport(_)
-}
-
 fn bad_range() -> (Int, Int) {
   each((5, 4), (0, 1001), (-1, 3), (-1, -1), (1001, 1001), (Int.min_value(), Int.max_value()))
 }
 
 test "walking a range gives a slice for each block, cut to the range" {
-  vector = thousand()
+  vector = counting_to(1000)
   expect vector.chunks_in(250, 330).map(chunk => copy chunk)
     == [numbers(250, 256), numbers(256, 288), numbers(288, 320), numbers(320, 330)]
   expect vector.chunks_in(260, 262).map(chunk => copy chunk) == [numbers(260, 262)]
@@ -50,23 +34,23 @@ test "walking a range gives a slice for each block, cut to the range" {
 
 test "an empty range has no slice" {
   index = each(0, 256, 300, 1000)
-  var vector = thousand(), slices = 0
+  var vector = counting_to(1000), slices = 0
   vector.edit_chunks_in(index, index, (_, edit _chunk) => slices += 1)
   expect vector.chunks_in(index, index).count() == 0 and slices == 0
 }
 
 test "a range outside the vector can't be walked" {
   (start, end) = bad_range()
-  expect_bad_index((edit vector) => { _ = vector.chunks_in(start, end) })
+  expect_bad_index(1000, (edit vector) => { _ = vector.chunks_in(start, end) })
 }
 
 test "a range outside the vector can't be edited" {
   (start, end) = bad_range()
-  expect_bad_index((edit vector) => vector.edit_chunks_in(start, end, (_, edit _chunk) => {}))
+  expect_bad_index(1000, (edit vector) => vector.edit_chunks_in(start, end, (_, edit _chunk) => {}))
 }
 
 test "editing a range gives each slice with its index, and changes nothing else" {
-  var vector = thousand(), indexes = List<Int>()
+  var vector = counting_to(1000), indexes = List<Int>()
   vector.edit_chunks_in(250, 330, (index, edit chunk) => {
     indexes.push(index)
     for edit item in chunk { item *= 2 }
@@ -80,7 +64,7 @@ test "editing a range gives each slice with its index, and changes nothing else"
 type Clipped { index: Int }
 
 test "editing stops at the slice that fails" {
-  var vector = thousand()
+  var vector = counting_to(1000)
   expect vector.edit_chunks_in(250, 330, (index, edit chunk) => {
     if index > 256 { fail Clipped { index } }
     chunk.fill(0)
@@ -89,18 +73,15 @@ test "editing stops at the slice that fails" {
   expect items_of(vector) == numbers(0, 250) + List.filled(38, 0) + numbers(288, 1000)
 }
 
-unique type Ticket { number: Int }
-
 test "items that can't be copied can be walked and edited" {
-  var vector = ChunkedVector<Ticket>.new()
-  for number in 0..40 { vector.push(Ticket { number }) }
+  var vector = vector_of(40, number => Ticket { number })
   vector.edit_chunks_in(15, 17, (_, edit chunk) => chunk[0] = Ticket { number: -1 })
   expect vector.chunks_in(14, 18).map(chunk => chunk.map(ticket => ticket.number))
     == [[14, -1], [-1, 17]]
 }
 
 test "reading fills a buffer, or as much of its front as the vector has items for" {
-  vector = thousand()
+  vector = counting_to(1000)
   var ten = List.filled(10, -1), eight = List.filled(8, -1)
   expect vector.read_into(250, edit ten) == 10 and ten == numbers(250, 260)
   expect vector.read_into(995, edit eight) == 5 and eight == [995, 996, 997, 998, 999, -1, -1, -1]
@@ -108,7 +89,7 @@ test "reading fills a buffer, or as much of its front as the vector has items fo
 }
 
 test "a buffer can be an array, or part of a list" {
-  vector = thousand()
+  vector = counting_to(1000)
   var array = [0; 3], list = List.filled(5, -1)
   expect vector.read_into(15, edit array) == 3 and array == [15, 16, 17]
   expect vector.read_into(15, edit list[1..3]) == 2 and list == [-1, 15, 16, -1, -1]
@@ -119,21 +100,22 @@ fn bad_start() -> Int { each(Int.min_value(), -1, 1001, Int.max_value()) }
 test "reading can't start outside the vector, even into an empty buffer" {
   start = bad_start()
   size = each(0, 8)
-  expect_bad_index((edit vector) => {
+  expect_bad_index(1000, (edit vector) => {
     var buffer = List.filled(size, -1)
     _ = vector.read_into(start, edit buffer)
   })
 }
 
 test "appending a buffer adds its items in order, and appending an empty one changes nothing" {
-  var vector = thousand()
+  var vector = ChunkedVector<Int>.new()
+  vector.append(numbers(0, 1000))
   expect items_of(vector) == numbers(0, 1000) and has_first_counters(vector)
   vector.append([])
   expect items_of(vector) == numbers(0, 1000) and has_first_counters(vector)
 }
 
 test "taking gives the last items in order, or all of them if there are too few" {
-  var vector = thousand(), small = List.filled(100, -1), large = List.filled(1000, -1)
+  var vector = counting_to(1000), small = List.filled(100, -1), large = List.filled(1000, -1)
   expect vector.take_into(edit small) == 100 and small == numbers(900, 1000)
   expect items_of(vector) == numbers(0, 900)
   expect vector.work().blocks_released == 2 and vector.unused().item_slots == 60
@@ -145,13 +127,13 @@ test "taking gives the last items in order, or all of them if there are too few"
 }
 
 test "taking or reading into an empty buffer changes nothing" {
-  var vector = thousand(), empty = List<Int>()
+  var vector = counting_to(1000), empty = List<Int>()
   expect vector.take_into(edit empty) == 0 and vector.read_into(each(0, 250, 1000), edit empty) == 0
   expect items_of(vector) == numbers(0, 1000) and has_first_counters(vector)
 }
 
 test "overwriting stores a buffer's items, and appends what runs past the end" {
-  var vector = thousand()
+  var vector = counting_to(1000)
   vector.overwrite(14, [-1, -2, -3, -4])
   punched = numbers(0, 14) + [-1, -2, -3, -4] + numbers(18, 1000)
   expect items_of(vector) == punched and has_first_counters(vector)
@@ -162,7 +144,7 @@ test "overwriting stores a buffer's items, and appends what runs past the end" {
 }
 
 test "overwriting with an empty buffer changes nothing" {
-  var vector = thousand()
+  var vector = counting_to(1000)
   vector.overwrite(each(0, 250, 1000), [])
   expect items_of(vector) == numbers(0, 1000) and has_first_counters(vector)
 }
@@ -170,11 +152,11 @@ test "overwriting with an empty buffer changes nothing" {
 test "overwriting can't start outside the vector, even with an empty buffer" {
   start = bad_start()
   size = each(0, 8)
-  expect_bad_index((edit vector) => vector.overwrite(start, numbers(0, size)))
+  expect_bad_index(1000, (edit vector) => vector.overwrite(start, numbers(0, size)))
 }
 
 test "overwriting can't start past the end that an earlier overwrite left" {
-  expect_bad_index((edit vector) => {
+  expect_bad_index(1000, (edit vector) => {
     vector.overwrite(990, numbers(5000, 5100))
     vector.overwrite(1091, [0])
   })

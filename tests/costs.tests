@@ -1,6 +1,7 @@
 // Checks what the counters say, as a user of the package would. test/heap.stet compares them with
 // what's really allocated.
 import chunked_vector { ChunkedVector, Unused, Work }
+import ./helpers { SmallSize, entries_handled }
 
 // The blocks that a vector should hold, worked out from the rules alone.
 type Model { size: Int = 0, block_sizes: List<Int> = [16], slots: Int = 16, released: Int = 0 }
@@ -53,8 +54,6 @@ fn Pair.resize(edit self, size: Int) {
   }
 }
 
-fn entries_handled(work: Work) -> Int { work.entries_moved + work.entries_cleared }
-
 test "a new vector has one block and a small directory" {
   vector = ChunkedVector<u8>.new()
   expect vector.unused() == Unused { item_slots: 16, directory_slots: 8 }
@@ -66,8 +65,6 @@ test "a new vector has one block and a small directory" {
     entries_cleared: 0,
   }
 }
-
-type SmallSize = Int where 0 <= it <= 1500
 
 test "the counters agree with a model, however the size wanders" (sizes: List<SmallSize>) {
   var pair = Pair {}

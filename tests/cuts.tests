@@ -1,17 +1,6 @@
 // Examples of cutting a vector back to a length.
-import chunked_vector { ChunkedVector, Unused }
-import sim
-import tasks
-
-fn counting_to(size: Size) -> ChunkedVector<Int> {
-  var vector = ChunkedVector<Int>.new()
-  for n in 0..size { vector.push(n) }
-  vector
-}
-
-fn counts_to(vector: ChunkedVector<Int>, size: Size) -> Bool {
-  List.filled_by(vector.size, index => vector.at(index)) == List.filled_by(size, n => n)
-}
+import chunked_vector { Unused }
+import ./helpers { counting_to, counts_to, expect_bad_index, vector_of }
 
 test "a cut removes the items from its length on, and says how many" {
   var vector = counting_to(1000)
@@ -37,13 +26,9 @@ test "a cut at or above the size changes nothing" {
 }
 
 test "a negative length is a bad index, even for an empty vector" {
-  sim.allow_panics(1)
   size = each(0, 1000, 65_537)
   length = each(-1, Int.min_value())
-  expect tasks.isolated(() => {
-    var vector = counting_to(size)
-    _ = vector.truncate(length)
-  }) fails tasks.StopReport(_)
+  expect_bad_index(size, (edit vector) => { _ = vector.truncate(length) })
 }
 
 test "a push after a cut goes where the cut ended" {
@@ -97,8 +82,7 @@ unique type Voice { name: Text } cleanup Voices.release(name)
 
 test "a cut drops each item that it removes, once, though they can't be copied"
     with Voices = FakeVoices {} {
-  var voices = ChunkedVector<Voice>.new()
-  for n in 0..100 { voices.push(Voice { name: "v{n}" }) }
+  var voices = vector_of(100, n => Voice { name: "v{n}" })
   expect voices.truncate(40) == 60 and voices.last()?.name == "v39"
   expect Voices.released.sorted() == List.filled_by(60, n => "v{40 + n}")
   expect voices.work().blocks_allocated == 7 and voices.work().blocks_released == 3

@@ -2,14 +2,7 @@
 import chunked_vector { ChunkedVector }
 import sim
 import tasks
-
-const ten_minutes = 28_800_000
-
-fn record(size: Size) -> ChunkedVector<i32> {
-  var track = ChunkedVector<i32>.new()
-  for n in 0..size { track.push(i32(n)) }
-  track
-}
+import ./helpers { SmallSize, counts_to, ten_minutes, track_counting_to }
 
 // Pushes 4,000 samples, and lists the size after each push that asked for memory, with its bytes.
 fn requests_while_recording(edit track: ChunkedVector<i32>) -> List<(Int, Int)> {
@@ -22,14 +15,6 @@ fn requests_while_recording(edit track: ChunkedVector<i32>) -> List<(Int, Int)> 
   requests
 }
 
-fn counts_to(track: ChunkedVector<i32>, size: Int) -> Bool {
-  for index in 0..track.size {
-    if track.at(index) != index { return false }
-  }
-
-  track.size == size
-}
-
 shared port Recorder = Deck { record_next, eject }
 type Deck { track: ChunkedVector<i32> }
 fn Deck.record_next(edit self) { @track.push(i32(@track.size)) }
@@ -39,8 +24,8 @@ fn Deck.eject(edit self) -> ChunkedVector<i32> { replace(edit @track, ChunkedVec
 const far_less_than_a_copy = ten_minutes * 4 / 100
 
 test "a track that stays in a port isn't copied, and nor is it when its owner takes it back" {
-  with Recorder = Deck { track: record(ten_minutes) } {
-    var track = record(0)
+  with Recorder = Deck { track: track_counting_to(ten_minutes) } {
+    var track = track_counting_to(0)
     bytes = sim.bytes_allocated(() => {
       tasks.isolated(() => for _ in 0..4000 { Recorder.record_next() })
       track = Recorder.eject()
@@ -52,7 +37,7 @@ test "a track that stays in a port isn't copied, and nor is it when its owner ta
 }
 
 test "several isolated tasks can record to one track at the same time" {
-  with Recorder = Deck { track: record(0) } {
+  with Recorder = Deck { track: track_counting_to(0) } {
     tasks.each_index(4, _ => tasks.isolated(() => {
       for _ in 0..500 {
         Recorder.record_next()
@@ -61,19 +46,19 @@ test "several isolated tasks can record to one track at the same time" {
     }))
 
     track = Recorder.eject()
-    expect counts_to(track, 2000) and track.work() == record(2000).work()
+    expect counts_to(track, 2000) and track.work() == track_counting_to(2000).work()
   }
 }
 
 test "an isolated task can read a track that it captures, with no copy" {
-  track = record(ten_minutes)
+  track = track_counting_to(ten_minutes)
   bytes = sim.bytes_allocated(() => { expect tasks.isolated(() => counts_to(track, ten_minutes)) })
 
   expect bytes < far_less_than_a_copy
 }
 
 test "a clone restores a track that a handover copied" {
-  with Recorder = Deck { track: record(ten_minutes) } {
+  with Recorder = Deck { track: track_counting_to(ten_minutes) } {
     requests = tasks.isolated(() => {
       var track = Recorder.eject().clone()
       expect counts_to(track, ten_minutes)
@@ -92,13 +77,11 @@ fn refilled<T: Owned>(take copied: ChunkedVector<T>) -> ChunkedVector<T> {
   fresh
 }
 
-type SmallSize = Int where 0 <= it <= 1500
-
 // A track that's been cut may have an empty block, or be partway through a rebuild.
 test "either way restores a copied track, whatever its state" (peak: SmallSize, length: SmallSize) {
   by_clone = each(true, false)
   size = min(peak, length)
-  var original = record(peak), fresh = record(size)
+  var original = track_counting_to(peak), fresh = track_counting_to(size)
   _ = original.truncate(length)
   expected = requests_while_recording(edit fresh)
   with Recorder = Deck { track: original } {

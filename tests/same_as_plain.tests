@@ -1,6 +1,7 @@
 // Checks that the tuned vector gives the plain one's items, chunks and counters.
 import chunked_vector { ChunkedVector }
 import random
+import ./helpers { SmallSize }
 import ./plain_vector { PlainVector }
 
 type Pair {
@@ -41,8 +42,6 @@ fn Pair.compare_chunks(self) {
 
   expect index == @plain.size
 }
-
-type SmallSize = Int where 0 <= it <= 1500
 
 test "they agree however the size wanders" (sizes: List<SmallSize>) {
   var pair = Pair {}
