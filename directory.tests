@@ -1,9 +1,13 @@
 // A directory beside a plain list. Each block holds one number, which no other block has had.
-type Pair { directory: Directory<Int> = Directory.new(), model: List<Int> = [], next: Int = 0 }
+type DirectoryAndList {
+  directory: Directory<Int> = Directory.new(),
+  model: List<Int> = [],
+  next: Int = 0,
+}
 
 type Call = push | pop | step
 
-fn Pair.call(edit self, call: Call) {
+fn DirectoryAndList.call(edit self, call: Call) {
   work_before = @directory.entries_moved + @directory.entries_cleared
   match call {
     :push => {
@@ -26,7 +30,7 @@ fn Pair.call(edit self, call: Call) {
 }
 
 test "a directory agrees with a plain list" (runs: List<(Call, u8)>) {
-  var pair = Pair {}
+  var pair = DirectoryAndList {}
   for (call, count) in runs {
     for _ in 0..count % 40 { pair.call(call) }
   }
@@ -34,7 +38,7 @@ test "a directory agrees with a plain list" (runs: List<(Call, u8)>) {
 
 // Without extra steps, these are the calls that leave a rebuild the least time.
 test "a rebuild ends in time, at whichever size the directory turns around" {
-  var pair = Pair {}
+  var pair = DirectoryAndList {}
   peak = each(1..100)
   for _ in 0..peak { pair.call(:push) }
   for _ in 0..peak * 3 / 4 { pair.call(:pop) }
@@ -44,7 +48,7 @@ test "a rebuild ends in time, at whichever size the directory turns around" {
 }
 
 test "a rebuild begins while there's still room, and takes several steps" {
-  var pair = Pair {}
+  var pair = DirectoryAndList {}
   for _ in 0..14 { pair.call(:push) }
   expect pair.directory.previous_capacity == 18 and pair.directory.capacity == 28
   expect pair.directory.entries.size == 0

@@ -26,10 +26,10 @@ fn Model.pop(edit self) {
   }
 }
 
-type Pair { vector: ChunkedVector<u8> = ChunkedVector.new(), model: Model = Model {} }
+type VectorAndModel { vector: ChunkedVector<u8> = ChunkedVector.new(), model: Model = Model {} }
 
 // Pushes or pops until the vector has this size, and checks the counters after every call.
-fn Pair.resize(edit self, size: Int) {
+fn VectorAndModel.resize(edit self, size: Int) {
   while @vector.size != size {
     before = @vector.work()
     if @vector.size < size {
@@ -67,12 +67,12 @@ test "a new vector has one block and a small directory" {
 }
 
 test "the counters agree with a model, however the size wanders" (sizes: List<SmallSize>) {
-  var pair = Pair {}
+  var pair = VectorAndModel {}
   for size in sizes { pair.resize(size) }
 }
 
 test "a long vector gives its space back as it's emptied" {
-  var pair = Pair {}
+  var pair = VectorAndModel {}
   pair.resize(300_000)
   pair.resize(0)
   expect pair.vector.unused() == Unused { item_slots: 16, directory_slots: 8 }
@@ -83,7 +83,7 @@ test "a long vector gives its space back as it's emptied" {
 }
 
 test "an empty block is released when the one before it empties, and not sooner" {
-  var pair = Pair {}
+  var pair = VectorAndModel {}
   pair.resize(33)
   pair.resize(17)
   expect pair.vector.work().blocks_released == 0 and pair.vector.unused().item_slots == 31
@@ -93,7 +93,7 @@ test "an empty block is released when the one before it empties, and not sooner"
 
 test "a clone's counters are those of a new vector that was pushed the same items" {
   size = each(0, 16, 97, 225, 1000)
-  var used = Pair {}, fresh = Pair {}
+  var used = VectorAndModel {}, fresh = VectorAndModel {}
   used.resize(3000)
   used.resize(size)
   fresh.resize(size)
@@ -105,7 +105,7 @@ test "a clone's counters are those of a new vector that was pushed the same item
 test "going back and forth stops allocating after the first time, at any size" {
   swing = each(1, 2, 16)
   is_growing = each(true, false)
-  var pair = Pair {}
+  var pair = VectorAndModel {}
   for n in 0..1100 {
     low = if is_growing { n } else { 1100 - n }
     pair.resize(low)

@@ -4,14 +4,14 @@ import random
 import ./helpers { SmallSize }
 import ./plain_vector { PlainVector }
 
-type Pair {
+type TunedAndPlain {
   vector: ChunkedVector<Int> = ChunkedVector.new(),
   plain: PlainVector = PlainVector.new(),
   rng: random.Rng = random.new(1),
 }
 
 // Pushes or pops until the vectors have this size, and compares them after every call.
-fn Pair.resize(edit self, size: Int) {
+fn TunedAndPlain.resize(edit self, size: Int) {
   while @plain.size != size {
     if @plain.size < size {
       item = @rng.below(1 << 32)
@@ -31,7 +31,7 @@ fn Pair.resize(edit self, size: Int) {
   }
 }
 
-fn Pair.compare_chunks(self) {
+fn TunedAndPlain.compare_chunks(self) {
   var index = 0
   for chunk in @vector.chunks() {
     expect chunk == @plain.chunk_from(index)
@@ -44,7 +44,7 @@ fn Pair.compare_chunks(self) {
 }
 
 test "they agree however the size wanders" (sizes: List<SmallSize>) {
-  var pair = Pair {}
+  var pair = TunedAndPlain {}
   for size in sizes {
     pair.resize(size)
     pair.compare_chunks()
@@ -52,7 +52,7 @@ test "they agree however the size wanders" (sizes: List<SmallSize>) {
 }
 
 test "they agree on a recording whose end is taken again" {
-  var pair = Pair {}
+  var pair = TunedAndPlain {}
   for size in [70_000, 60_000, 70_000, 60_000, 70_000, 0] {
     pair.resize(size)
     pair.compare_chunks()
@@ -60,7 +60,7 @@ test "they agree on a recording whose end is taken again" {
 }
 
 test "they agree in a control loop, which turns around during rebuilds and at boundaries" {
-  var pair = Pair {}, rng = random.new(each(1..4))
+  var pair = TunedAndPlain {}, rng = random.new(each(1..4))
   for target in [5000, 0] {
     while pair.plain.size != target {
       toward = (target - pair.plain.size).sign()
@@ -73,7 +73,7 @@ test "they agree in a control loop, which turns around during rebuilds and at bo
 }
 
 test "they agree on a vector that's long enough to be rebuilt for the items that it loses" {
-  var pair = Pair {}
+  var pair = TunedAndPlain {}
   for size in [300_000, 150_000, 200_000, 0] {
     pair.resize(size)
     pair.compare_chunks()

@@ -3,7 +3,7 @@ import chunked_vector { ChunkedVector }
 
 // One vector is given whole buffers, and the other single items. Each item that's made is new, so
 // one that's in the wrong place is noticed.
-type Pair<T: Owned> {
+type WholeAndSingle<T: Owned> {
   whole: ChunkedVector<T>,
   single: ChunkedVector<T>,
   make: fn(Int) -> T,
@@ -13,32 +13,32 @@ type Pair<T: Owned> {
 fn make_int(n: Int) -> Int { n }
 fn make_text(n: Int) -> Text { "item {n}" }
 
-fn Pair.new(take make: fn(Int) -> T) -> Pair<T> {
-  Pair { whole: ChunkedVector.new(), single: ChunkedVector.new(), make }
+fn WholeAndSingle.new(take make: fn(Int) -> T) -> WholeAndSingle<T> {
+  WholeAndSingle { whole: ChunkedVector.new(), single: ChunkedVector.new(), make }
 }
 
-fn Pair.new_items(edit self, count: Int) -> List<T> {
+fn WholeAndSingle.new_items(edit self, count: Int) -> List<T> {
   @made += count
   List.filled_by(count, n => @make(@made - n))
 }
 
-fn Pair.compare_counters(self) {
+fn WholeAndSingle.compare_counters(self) {
   expect @whole.size == @single.size
   expect @whole.work() == @single.work() and @whole.unused() == @single.unused()
 }
 
-fn Pair.compare_items<T: Owned + Equal>(self) {
+fn WholeAndSingle.compare_items<T: Owned + Equal>(self) {
   for index in 0..@single.size { expect @whole.at(index) == @single.at(index) }
 }
 
-fn Pair.append<T: Owned + Copy>(edit self, count: Int) {
+fn WholeAndSingle.append<T: Owned + Copy>(edit self, count: Int) {
   items = @new_items(count)
   @whole.append(items)
   for item in items { @single.push(item) }
   @compare_counters()
 }
 
-fn Pair.take_end<T: Owned + Copy + Equal>(edit self, count: Int) {
+fn WholeAndSingle.take_end<T: Owned + Copy + Equal>(edit self, count: Int) {
   var buffer = @new_items(count)
   var expected = copy buffer
   found = min(count, @single.size)
@@ -47,7 +47,7 @@ fn Pair.take_end<T: Owned + Copy + Equal>(edit self, count: Int) {
   @compare_counters()
 }
 
-fn Pair.cut(edit self, length: Int) {
+fn WholeAndSingle.cut(edit self, length: Int) {
   var pops = 0
   while @single.size > length and pops < 65_536 {
     _ = @single.pop()
@@ -58,7 +58,7 @@ fn Pair.cut(edit self, length: Int) {
   @compare_counters()
 }
 
-fn Pair.read<T: Owned + Copy + Equal>(edit self, start: Int, count: Int) {
+fn WholeAndSingle.read<T: Owned + Copy + Equal>(edit self, start: Int, count: Int) {
   var buffer = @new_items(count)
   var expected = copy buffer, found = 0
   for offset in 0..count {
@@ -70,7 +70,7 @@ fn Pair.read<T: Owned + Copy + Equal>(edit self, start: Int, count: Int) {
   @compare_counters()
 }
 
-fn Pair.overwrite<T: Owned + Copy>(edit self, start: Int, count: Int) {
+fn WholeAndSingle.overwrite<T: Owned + Copy>(edit self, start: Int, count: Int) {
   items = @new_items(count)
   @whole.overwrite(start, items)
   for offset, item in items {
@@ -81,7 +81,7 @@ fn Pair.overwrite<T: Owned + Copy>(edit self, start: Int, count: Int) {
 }
 
 // Walks a range, and then replaces its items. Both have to give the same slices.
-fn Pair.walk_and_edit<T: Owned + Copy + Equal>(edit self, start: Int, end: Int) {
+fn WholeAndSingle.walk_and_edit<T: Owned + Copy + Equal>(edit self, start: Int, end: Int) {
   var expected = List<(Int, List<T>)>(), at = start
   while at < end {
     chunk = @single.chunk_from(at).first_items(end - at)
@@ -116,7 +116,7 @@ type Step =
   | overwrite(u16, Count)
   | range(u16, Count)
 
-fn Pair.run<T: Owned + Copy + Equal>(edit self, step: Step) {
+fn WholeAndSingle.run<T: Owned + Copy + Equal>(edit self, step: Step) {
   size = @single.size
   match step {
     :append(count) => @append(count)
@@ -135,17 +135,17 @@ fn Pair.run<T: Owned + Copy + Equal>(edit self, step: Step) {
 }
 
 test "they agree on numbers, whatever the calls" (steps: List<Step>) {
-  var pair = Pair.new(make_int)
+  var pair = WholeAndSingle.new(make_int)
   for step in steps { pair.run(step) }
 }
 
 test "they agree on items that own memory, whatever the calls" (steps: List<Step>) {
-  var pair = Pair.new(make_text)
+  var pair = WholeAndSingle.new(make_text)
   for step in steps { pair.run(step) }
 }
 
 test "they agree at each moment of a rebuild" {
-  var pair = Pair.new(make_int)
+  var pair = WholeAndSingle.new(make_int)
   for distance in -1200..=1200 {
     if distance <= 0 { pair.append(1) } else { pair.take_end(1) }
     size = pair.single.size
@@ -157,7 +157,7 @@ test "they agree at each moment of a rebuild" {
 
 test "they agree if the vector turns around at every size" {
   swing = each(2, 17, 100)
-  var pair = Pair.new(make_int)
+  var pair = WholeAndSingle.new(make_int)
   for distance in -2500..=2500 {
     pair.append(swing + Int(distance <= 0))
     pair.take_end(swing + Int(distance > 0))
@@ -166,7 +166,7 @@ test "they agree if the vector turns around at every size" {
 
 test "they agree on a vector that's long enough to be rebuilt for the items that it loses" {
   count = each(441, 70_000)
-  var pair = Pair.new(make_int)
+  var pair = WholeAndSingle.new(make_int)
   for size in [300_000, 150_000, 200_000, 0] {
     while pair.single.size < size { pair.append(count) }
     while pair.single.size > size { pair.take_end(count) }
@@ -176,7 +176,7 @@ test "they agree on a vector that's long enough to be rebuilt for the items that
 
 test "they agree on a cut from every size, which may begin or end during a rebuild" {
   count = each(0, 1, 17, 100)
-  var pair = Pair.new(make_int)
+  var pair = WholeAndSingle.new(make_int)
   for distance in -2500..=2500 {
     pair.append(count + Int(distance <= 0))
     pair.cut(pair.single.size - count - Int(distance > 0))
@@ -186,7 +186,7 @@ test "they agree on a cut from every size, which may begin or end during a rebui
 }
 
 test "they agree on runs of cuts that rebuild the directory several times" {
-  var pair = Pair.new(make_int)
+  var pair = WholeAndSingle.new(make_int)
   for length in [299_999, 150_000, 65_536, 0] {
     pair.append(300_000 - pair.single.size)
     while pair.single.size > length { pair.cut(length) }
@@ -198,7 +198,7 @@ test "they agree on runs of cuts that rebuild the directory several times" {
 type Multiple = Int where 1 <= it <= 3
 
 test "they agree on a long cut, wherever it stops" (length: Count, multiple: Multiple, extra: i8) {
-  var pair = Pair.new(make_int)
+  var pair = WholeAndSingle.new(make_int)
   pair.append(length + multiple * 65_536 + extra)
   for _ in 0..=multiple { pair.cut(length) }
   expect pair.whole.size == length
