@@ -30,6 +30,18 @@ test "it holds items that can't be copied" {
   for number in reverse 0..500 { expect vector.pop()?.number == number }
 }
 
+test "an item that is none isn't mistaken for no item" {
+  var vector = ChunkedVector<Int?>.new()
+  items: List<Int?> = [none, 5, none]
+  for item in items { vector.push(item) }
+  expect vector.size == 3 and vector.get(3) is none
+  expect vector.get(0) is some(none) and vector.last() is some(none)
+  expect vector.pop() is some(none)
+  expect vector.pop() is some(some(5))
+  expect vector.pop() is some(none)
+  expect vector.pop() is none
+}
+
 // Runs of pushes and pops are long enough to cross several blocks, and to rebuild the directory.
 type Step = push(u8) | pop(u8) | overwrite(u16)
 

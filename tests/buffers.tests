@@ -1,10 +1,6 @@
 // Examples of the calls that work on a buffer or a range.
 import chunked_vector { ChunkedVector, Unused, Work }
-import ./helpers { Ticket, counting_to, expect_bad_index, numbers, vector_of }
-
-fn items_of(vector: ChunkedVector<Int>) -> List<Int> {
-  List.filled_by(vector.size, index => vector.at(index))
-}
+import ./helpers { Ticket, counting_to, expect_bad_index, items_of, numbers, vector_of }
 
 // Whether the counters are still those of `counting_to(1000)`.
 fn has_first_counters(vector: ChunkedVector<Int>) -> Bool {
@@ -30,6 +26,15 @@ test "walking a range gives a slice for each block, cut to the range" {
   expect vector.chunks_in(260, 262).map(chunk => copy chunk) == [numbers(260, 262)]
   expect vector.chunks_in(256, 288).map(chunk => copy chunk) == [numbers(256, 288)]
   expect vector.chunks_in(0, 1000).list() == vector.chunks().list()
+}
+
+test "a walk can be stepped by hand, and gives nothing more once it has ended" {
+  vector = counting_to(20)
+  var walk = vector.chunks_in(14, 18)
+  expect walk.next() is some([14, 15])
+  expect walk.next() is some([16, 17])
+  expect walk.next() is none
+  expect walk.next() is none
 }
 
 test "an empty range has no slice" {

@@ -1,7 +1,7 @@
 // Checks what the counters say, as a user of the package would. test/heap.stet compares them with
 // what's really allocated.
 import chunked_vector { ChunkedVector, Unused, Work }
-import ./helpers { SmallSize, entries_handled }
+import ./helpers { SmallSize, counting_to, entries_handled, numbers, vector_of }
 
 // The blocks that a vector should hold, worked out from the rules alone.
 type Model { size: Int = 0, block_sizes: List<Int> = [16], slots: Int = 16, released: Int = 0 }
@@ -120,5 +120,37 @@ test "going back and forth stops allocating after the first time, at any size" {
 
     after = pair.vector.work()
     expect after.blocks_allocated == before.blocks_allocated and after.rebuilds == before.rebuilds
+  }
+}
+
+type NoFields {}
+
+test "items that take no room are counted just as Ints are" {
+  var vector = vector_of(1000, _ => NoFields {})
+  expect vector.chunks().count() == 40
+  expect vector.work().blocks_allocated == 40 and vector.work().rebuilds == 5
+  expect vector.unused() == Unused { item_slots: 24, directory_slots: 25 }
+  expect vector.work() == counting_to(1000).work()
+  expect vector.truncate(0) == 1000 and vector.work().blocks_released == 39
+}
+
+// The entries that were moved, those that were cleared, and the directory slots that are unused.
+fn rebuild_progress(vector: ChunkedVector<Int>) -> (Int, Int, Int) {
+  (vector.work().entries_moved, vector.work().entries_cleared, vector.unused().directory_slots)
+}
+
+test "a rebuild advances with each push, and not with a call that leaves the size alone" {
+  var vector = counting_to(225), buffer = [0; 10]
+  expect vector.work().rebuilds == 3 and rebuild_progress(vector) == (15, 15, 32)
+
+  expect vector.read_into(0, edit buffer) == 10
+  vector.overwrite(100, numbers(0, 10))
+  vector.append([])
+  expect vector.truncate(225) == 0
+  expect vector.work().rebuilds == 3 and rebuild_progress(vector) == (15, 15, 32)
+
+  for expected in [(23, 15, 32), (29, 17, 32), (29, 25, 32), (29, 29, 14)] {
+    vector.push(0)
+    expect rebuild_progress(vector) == expected
   }
 }

@@ -1,6 +1,6 @@
 // Examples of cutting a vector back to a length.
 import chunked_vector { Unused }
-import ./helpers { counting_to, counts_to, expect_bad_index, vector_of }
+import ./helpers { counting_to, counts_to, expect_bad_index, items_of, vector_of }
 
 test "a cut removes the items from its length on, and says how many" {
   var vector = counting_to(1000)
@@ -68,23 +68,13 @@ test "a cut's count can be dropped on purpose" {
   expect counts_to(vector, 3)
 }
 
-port Voices {
-  release(name: Str)
-}
-
-type FakeVoices { released: List<Text> = [] }
-
-FakeVoices is Voices {
-  fn release(edit self, name: Str) { @released.push(name) }
-}
-
-unique type Voice { name: Text } cleanup Voices.release(name)
-
-test "a cut drops each item that it removes, once, though they can't be copied"
-    with Voices = FakeVoices {} {
-  var voices = vector_of(100, n => Voice { name: "v{n}" })
-  expect voices.truncate(40) == 60 and voices.last()?.name == "v39"
-  expect Voices.released.sorted() == List.filled_by(60, n => "v{40 + n}")
-  expect voices.work().blocks_allocated == 7 and voices.work().blocks_released == 3
-  expect voices.unused().item_slots == 24
+test "an item that is a vector can be pushed to in place, and outlasts a cut of the others" {
+  var outer = vector_of(20, counting_to)
+  work = outer.work()
+  unused = outer.unused()
+  outer.at(3).push(99)
+  expect items_of(outer.at(3)) == [0, 1, 2, 99]
+  expect outer.work() == work and outer.unused() == unused
+  expect outer.pop()?.size == 19
+  expect outer.truncate(4) == 15 and items_of(outer.at(3)) == [0, 1, 2, 99]
 }

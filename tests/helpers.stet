@@ -30,6 +30,10 @@ pub fn counts_to<T: Number>(vector: ChunkedVector<T>, size: Int) -> Bool {
   vector.size == size
 }
 
+pub fn items_of(vector: ChunkedVector<Int>) -> List<Int> {
+  List.filled_by(vector.size, index => vector.at(index))
+}
+
 pub fn numbers(start: Int, end: Int) -> List<Int> { List.filled_by(end - start, n => start + n) }
 
 pub fn entries_handled(work: Work) -> Int { work.entries_moved + work.entries_cleared }
