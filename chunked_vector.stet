@@ -2,8 +2,13 @@
 //
 // Its items live in blocks that grow with the square root of its size, and stay where they were
 // pushed. A push or a pop handles one item and a few entries of the directory of blocks.
+//
+// This file has the calls on single items, the cut and the counters. The calls on chunks and ranges
+// are in chunks.stet, and those that take a buffer are in buffers.stet.
 
 pub module
+
+part buffers, chunks, proofs/lemmas, proofs/slow_models
 
 import ./directory { Directory, list_with_room }
 import ./layout
@@ -62,32 +67,6 @@ pub unique type ChunkedVector<T: Owned> {
   // The limits are never stale.
   claim @limits == limits_for(@directory, @tail_start, @tail_end, has_spare: @spare is not none)
 
-// A push below one size, or a pop above the other, has nothing to do but move its item. So a single
-// comparison rules out a change of block, a release and a rebuild.
-data Limits { push_below: Size, pop_above: Size }
-
-// During a rebuild, every call has a step of it to take.
-const limits_while_rebuilding = Limits { push_below: 0, pop_above: Size.largest() }
-
-// Totals since a vector was made. Subtract two readings to see what some calls cost. There's no
-// count of items copied, since none ever is.
-pub data Work {
-  blocks_allocated: Int,
-  blocks_released: Int,
-
-  // How often the directory has been given new storage, to grow or to shrink.
-  rebuilds: Int,
-
-  // Directory entries that were moved to new storage, and that were then cleared from the old. A
-  // push or a pop adds at most 8 to these two together.
-  entries_moved: Int,
-  entries_cleared: Int,
-}
-
-// The slots that a vector has allocated and isn't using. An item slot is as large as an item, and a
-// directory slot is as large as an empty List.
-pub data Unused { item_slots: Int, directory_slots: Int }
-
 // Makes an empty vector, and allocates its first block and its directory.
 pub fn ChunkedVector.new() -> ChunkedVector<T> {
   claim result.size == 0
@@ -97,177 +76,9 @@ pub fn ChunkedVector.new() -> ChunkedVector<T> {
   ChunkedVector { limits, tail: list_with_room(tail_end), tail_end, directory: Directory.new() }
 }
 
-pub fn ChunkedVector.is_empty(self) -> Bool {
-  claim result == (@get(0) is none)
-
-  @size == 0
-}
-
-// Returns the item itself and not a copy, so `vector.at(i) += 1` changes it in place. It panics if
-// there's no item at that index.
-pub fn ChunkedVector.at(self, index: Int) -> edit T {
-  // This has to be here and not in a helper, or a caller's mistake would be blamed on this file.
-  require 0 <= index < @size
-
-  @find(index) else lost()
-}
-
-// Like `at`, but returns none if there's no item at that index.
-pub fn ChunkedVector.get(self, index: Int) -> edit T? {
-  if 0 <= index < @size { @at(index) } else { none }
-}
-
-pub fn ChunkedVector.last(self) -> edit T? {
-  if @tail.is_empty() { @get(@size - 1) } else { @tail.last() }
-}
-
-// Returns the items from an index to the end of its block, which can be read or changed in place.
-// There's at least one. It panics if there's no item at that index.
-pub fn ChunkedVector.chunk_from(self, index: Int) -> edit [T] {
-  require 0 <= index < @size
-
-  @find_chunk(index) else lost()
-}
-
-// This and find_chunk look where the layout puts an index, and return none if nothing is there.
-fn ChunkedVector.find(self, index: Size) -> edit T? {
-  position = layout.locate_by_table(index)
-  if not @directory.is_settled(position.block) and index >= @tail_start {
-    return @tail.get(position.offset)
-  }
-
-  @directory.item(position.block, position.offset)
-}
-
-fn ChunkedVector.find_chunk(self, index: Size) -> edit [T]? {
-  position = layout.locate(index)
-  edit block = if index >= @tail_start { @tail } else { try @directory.get(position.block) }
-  if position.offset < block.size { block[position.offset..] } else { none }
-}
-
-// proved.stet shows that no call gets here. A plain index in `at` or `chunk_from` would do the same
-// job, but its guard would be copied to each call, and reported to importers as unproved.
-internal fn lost() -> never { panic("an item isn't where the layout says") }
-
-// Goes through the items in order, as one slice for each block. No slice is empty.
-pub fn ChunkedVector.chunks(self) -> Chunks<T> {
-  claim result.index == 0 and result.end == @size and identical(result.vector, self)
-
-  Chunks { vector: self, index: 0, end: @size }
-}
-
-// Like `chunks`, but for the items from `start` up to `end`, so its first and last slices may be
-// cut short. It panics unless that range is inside the vector.
-pub fn ChunkedVector.chunks_in(self, start: Int, end: Int) -> Chunks<T> {
-  require 0 <= start <= end <= @size
-  claim result.index == start and result.end == end and identical(result.vector, self)
-
-  Chunks { vector: self, index: start, end }
-}
-
-pub type Chunks<T: Owned> { vector: read ChunkedVector<T>, index: Size, end: Size }
-  claim @index <= @end <= @vector.size
-
-pub Chunks<T> is Iterator {
-  fn next(edit self) -> [T]? {
-    // Each chunk carries on where the last one ended, and they stop only at the range's end.
-    claim (result is none) == (old @index == @end)
-    claim @end == old @end and identical(@vector, old @vector)
-    claim if result is some(items) {
-      items.size > 0
-        and @index == old @index + items.size
-        and every offset, item in items { identical(item, @vector.at(old @index + offset)) }
-    }
-
-    // It runs to the end of its block, unless the range ends first.
-    claim if result is some(items) {
-      items.size == min(@vector.chunk_from(old @index).size, @end - old @index)
-    }
-
-    // From this, an importer's `stet check` sees that a `for` ends. It doesn't read the type's
-    // claims, so it needs the test for an empty chunk, though that's proved never to find one.
-    claim result is none or old @index < @index <= @end
-
-    if @index == @end { return none }
-    proof chunk_has_next_items(@vector, @index)
-    chunk = @vector.chunk_from(@index)
-
-    // With a branch here, and not a `min`, the next chunk's index is ready sooner.
-    if chunk.size > @end - @index {
-      last = chunk[..@end - @index]
-      @index = @end
-      return last
-    }
-
-    if chunk.is_empty() { never }
-    @index += chunk.size
-    chunk
-  }
-}
-
-// Calls `change` with each slice that `chunks_in` would give, which it can change in place, and
-// with the index of that slice's first item. If `change` fails, the rest of the range is left
-// alone.
-pub fn ChunkedVector.edit_chunks_in<T: Owned, E>(
-  edit self,
-  start: Int,
-  end: Int,
-  change: fn(Int, edit [T]) fails E,
-) fails E {
-  require 0 <= start <= end <= @size
-  claim @size == old @size
-  claim @work() == (old self).work() and @unused() == (old self).unused()
-  claim @has_items_outside(old self, start, end)
-
-  var index = start
-  while index < end {
-    invariant start <= index <= end and @size == old @size
-    invariant @work() == (old self).work() and @unused() == (old self).unused()
-    invariant @has_items_outside(old self, start, index)
-
-    proof chunk_has_next_items(self, index)
-    proof layout.rest_has_its_own_slots(index)
-    edit chunk = @chunk_from(index).first_items(end - index)
-    change(index, edit chunk)
-    proof chunk_has_next_items(self, index)
-    index += chunk.size
-  }
-}
-
-// Copies items from `start` on to the front of a buffer, until that's full or the vector ends, and
-// returns how many. It panics unless `start` is from 0 to the size.
-pub fn ChunkedVector.read_into<T: Owned + Copy>(self, start: Int, edit buffer: [T]) -> Size {
-  require 0 <= start <= @size
-  claim result == min(buffer.size, @size - start)
-  claim every offset in 0..result { identical(buffer[offset], @at(start + offset)) }
-  claim every offset in result..buffer.size { identical(buffer[offset], (old buffer)[offset]) }
-
-  count = min(buffer.size, @size - start)
-  var done = 0
-  for chunk in @chunks_in(start, start + count) {
-    invariant _rest.index == start + done and _rest.end == start + count and 0 <= done <= count
-    invariant identical(_rest.vector, self)
-    invariant every offset in 0..done { identical(buffer[offset], @at(start + offset)) }
-    invariant every offset in done..buffer.size { identical(buffer[offset], (old buffer)[offset]) }
-
-    copy_items(chunk, edit buffer[done..done + chunk.size])
-    done += chunk.size
-  }
-
-  count
-}
-
-// A slice's own `copy_from` only takes plain items.
-fn copy_items<T: Owned + Copy>(source: [T], edit target: [T]) {
-  require source.size == target.size
-  claim identical(target, source)
-
-  for offset, item in source { target[offset] = item }
-}
-
 // Adds an item at the end.
 pub inline fn ChunkedVector.push(edit self, take item: T) {
-  // Here and below, the size has a claim to itself, since an importer's guards only use short ones.
+  // Each call gives the size a claim to itself, since an importer's guards only use short ones.
   claim @size == old @size + 1
   claim @has_items_of(old self, old @size)
   claim identical(@at(old @size), item)
@@ -322,103 +133,6 @@ pub inline fn ChunkedVector.pop(edit self) -> ignorable T? {
   @tail.pop()
 }
 
-// Adds a copy of each item at the end, just as pushing them one at a time would.
-pub fn ChunkedVector.append<T: Owned + Copy>(edit self, items: [T]) {
-  claim @size == old @size + items.size
-  claim @has_items_of(old self, old @size)
-  claim every offset, item in items { identical(@at(old @size + offset), item) }
-  claim same as ChunkedVector.push_each
-
-  // Without this and push's own, the same law in proved.stet takes a minute to prove.
-  claim if old @size + items.size <= 1 << 56 { slot_limit.give_up never called }
-
-  var done = 0
-  while done < items.size {
-    invariant 0 <= done <= items.size and @size == old @size + done
-    invariant @has_items_of(old self, old @size)
-    invariant every offset in 0..done { identical(@at(old @size + offset), items[offset]) }
-    invariant identical(self, ChunkedVector<T>.push_each.after(done).self)
-
-    spec before = self
-
-    // The pushes below the limit would only add to the tail, so they're done together.
-    count = min(items.size - done, @limits.push_below - @size)
-    if count > 0 {
-      prove every pushes in done..done + count + 1 {
-        ChunkedVector<T>.push_each.after(pushes).self
-          .only_changed_tail(self, @tail + items[done..pushes])
-      }
-
-      push_items(items[done..done + count], edit @tail)
-      @size += count
-      done += count
-    } else {
-      @push(items[done])
-      done += 1
-    }
-
-    proof still_has_items(old self, before, self)
-  }
-}
-
-// A List's own `extend` allocates a temporary list, if the items own memory.
-fn push_items<T: Owned + Copy>(items: [T], edit list: List<T>) {
-  claim list.size == old list.size + items.size
-  claim identical(list, old list + items)
-
-  for item in items { list.push(item) }
-}
-
-// Stores a copy of each item from `start` on, and appends those that run past the end. It panics
-// unless `start` is from 0 to the size.
-pub fn ChunkedVector.overwrite<T: Owned + Copy>(edit self, start: Int, items: [T]) {
-  require 0 <= start <= @size
-  claim @size == max(old @size, start + items.size)
-  claim every offset, item in items { identical(@at(start + offset), item) }
-  claim @has_items_outside(old self, start, start + items.size)
-  claim if @size == old @size {
-    @work() == (old self).work() and @unused() == (old self).unused()
-  }
-
-  // This doesn't use edit_chunks_in, since an importer's `stet check` would report the range of
-  // `items` in its closure as unproved.
-  inside = min(items.size, @size - start)
-  var done = 0
-  while done < inside {
-    invariant 0 <= done <= inside and @size == old @size
-    invariant @work() == (old self).work() and @unused() == (old self).unused()
-    invariant @has_items_outside(old self, start, start + done)
-    invariant every offset in 0..done { identical(@at(start + offset), items[offset]) }
-
-    proof chunk_has_next_items(self, start + done)
-    proof layout.rest_has_its_own_slots(start + done)
-    edit chunk = @chunk_from(start + done).first_items(inside - done)
-    copy_items(items[done..done + chunk.size], edit chunk)
-    proof chunk_has_next_items(self, start + done)
-    done += chunk.size
-  }
-
-  @append(items[inside..])
-}
-
-// Removes as many items from the end as a buffer holds, or all of them if there are fewer, and
-// returns how many. They go to the front of the buffer in the vector's order, so appending them
-// puts them back. The vector is left just as that many pops would leave it.
-pub fn ChunkedVector.take_into<T: Owned + Copy>(edit self, edit buffer: [T]) -> Size {
-  claim result == min(buffer.size, old @size) and @size == old @size - result
-  claim @has_items_of(old self, @size)
-  claim every offset in 0..result { identical(buffer[offset], (old self).at(@size + offset)) }
-  claim every offset in result..buffer.size { identical(buffer[offset], (old buffer)[offset]) }
-  claim same as ChunkedVector.pop_each except [buffer]
-
-  start = max(@size - buffer.size, 0)
-  _ = @read_into(start, edit buffer)
-  @drop_from(start)
-}
-
-// A cut releases its blocks before it returns, so a longer one could outlast a callback.
-const most_items_per_cut = 65_536
-
 // Drops items from the end until there are only `length`, but at most 65,536 of them, and returns
 // how many. To finish a longer cut, call it again. The vector is left just as that many pops would
 // leave it, though the items may be dropped in another order. It panics if `length` is negative.
@@ -430,34 +144,28 @@ pub fn ChunkedVector.truncate(edit self, length: Int) -> Size {
   @drop_from(max(min(length, @size), @size - most_items_per_cut))
 }
 
-// This is apart from `truncate` because a `same as` there would make each importer prove that its
-// length isn't negative. proved.stet has that claim for `truncate` itself.
-fn ChunkedVector.drop_from(edit self, length: Size) -> Size {
-  claim @size == min(length, old @size) and result == old @size - @size
-  claim @has_items_of(old self, @size)
-  claim same as ChunkedVector.pop_to
+// Returns the item itself and not a copy, so `vector.at(i) += 1` changes it in place. It panics if
+// there's no item at that index.
+pub fn ChunkedVector.at(self, index: Int) -> edit T {
+  // This has to be here and not in a helper, or a caller's mistake would be blamed on this file.
+  require 0 <= index < @size
 
-  count = max(@size - length, 0)
-  while @size > length {
-    invariant min(length, old @size) <= @size <= old @size and @has_items_of(old self, @size)
-    invariant identical(self, ChunkedVector<T>.pop_to.after(old @size - @size).self)
+  @find(index) else lost()
+}
 
-    // The pops above the limit would only shorten the tail, so they're done together.
-    if @size > @limits.pop_above {
-      new_size = max(length, @limits.pop_above)
-      prove every pops in old @size - @size..old @size - new_size + 1 {
-        ChunkedVector<T>.pop_to.after(pops).self
-          .only_changed_tail(self, @tail[..old @size - pops - @tail_start])
-      }
+// Like `at`, but returns none if there's no item at that index.
+pub fn ChunkedVector.get(self, index: Int) -> edit T? {
+  if 0 <= index < @size { @at(index) } else { none }
+}
 
-      @tail.truncate(new_size - @tail_start)
-      @size = new_size
-    } else {
-      _ = @pop()
-    }
-  }
+pub fn ChunkedVector.last(self) -> edit T? {
+  if @tail.is_empty() { @get(@size - 1) } else { @tail.last() }
+}
 
-  count
+pub fn ChunkedVector.is_empty(self) -> Bool {
+  claim result == (@get(0) is none)
+
+  @size == 0
 }
 
 // Copies every item into a new vector, which has its own counters. It takes time in proportion to
@@ -487,6 +195,21 @@ pub fn ChunkedVector.work(self) -> Work {
   }
 }
 
+// Totals since a vector was made. Subtract two readings to see what some calls cost. There's no
+// count of items copied, since none ever is.
+pub data Work {
+  blocks_allocated: Int,
+  blocks_released: Int,
+
+  // How often the directory has been given new storage, to grow or to shrink.
+  rebuilds: Int,
+
+  // Directory entries that were moved to new storage, and that were then cleared from the old. A
+  // push or a pop adds at most 8 to these two together.
+  entries_moved: Int,
+  entries_cleared: Int,
+}
+
 pub fn ChunkedVector.unused(self) -> Unused {
   claim result.item_slots == @slots() - @size
   claim 0 <= result.item_slots <= max(32, 4 * @size.isqrt())
@@ -496,6 +219,12 @@ pub fn ChunkedVector.unused(self) -> Unused {
   spare_slots = if @spare is none { 0 } else { layout.block_size_at(@tail_end) }
   Unused { item_slots: @tail_end - @size + spare_slots, directory_slots: @directory.unused_slots() }
 }
+
+// The slots that a vector has allocated and isn't using. An item slot is as large as an item, and a
+// directory slot is as large as an empty List.
+pub data Unused { item_slots: Int, directory_slots: Int }
+
+// The public calls end here. These are their private helpers.
 
 // Does all of a push but adding its item to the tail, and returns what the size will be.
 //
@@ -573,6 +302,13 @@ simd fn ChunkedVector.prepare_pop(edit self) -> Size {
   @size - 1
 }
 
+// A push below one size, or a pop above the other, has nothing to do but move its item. So a single
+// comparison rules out a change of block, a release and a rebuild.
+data Limits { push_below: Size, pop_above: Size }
+
+// During a rebuild, every call has a step of it to take.
+const limits_while_rebuilding = Limits { push_below: 0, pop_above: Size.largest() }
+
 fn limits_for<T: Owned>(
   directory: Directory<T>,
   start: Size,
@@ -587,35 +323,54 @@ fn limits_for<T: Owned>(
   Limits { push_below: end, pop_above: start + Int(has_spare) }
 }
 
-// The claims above are written in terms of these definitions.
+// A cut releases its blocks before it returns, so a longer one could outlast a callback.
+const most_items_per_cut = 65_536
 
-// What `append`, `take_into` and `truncate` are proved to do. Nothing calls these.
-fn ChunkedVector.push_each<T: Owned + Copy>(edit self, items: [T]) {
-  for item in items { @push(item) }
-}
+// This is apart from `truncate` because a `same as` there would make each importer prove that its
+// length isn't negative. proved.stet has that claim for `truncate` itself.
+fn ChunkedVector.drop_from(edit self, length: Size) -> Size {
+  claim @size == min(length, old @size) and result == old @size - @size
+  claim @has_items_of(old self, @size)
+  claim same as ChunkedVector.pop_to
 
-// What goes in the buffer has claims of its own.
-fn ChunkedVector.pop_each<T: Owned + Copy>(edit self, edit buffer: [T]) -> Size {
-  @pop_to(max(@size - buffer.size, 0))
-}
-
-internal fn ChunkedVector.pop_to(edit self, length: Size) -> Size {
   count = max(@size - length, 0)
-  for _ in 0..count { _ = @pop() }
+  while @size > length {
+    invariant min(length, old @size) <= @size <= old @size and @has_items_of(old self, @size)
+    invariant identical(self, ChunkedVector<T>.pop_to.after(old @size - @size).self)
+
+    // The pops above the limit would only shorten the tail, so they're done together.
+    if @size > @limits.pop_above {
+      new_size = max(length, @limits.pop_above)
+      prove every pops in old @size - @size..old @size - new_size + 1 {
+        ChunkedVector<T>.pop_to.after(pops).self
+          .only_changed_tail(self, @tail[..old @size - pops - @tail_start])
+      }
+
+      @tail.truncate(new_size - @tail_start)
+      @size = new_size
+    } else {
+      _ = @pop()
+    }
+  }
+
   count
 }
 
-// Whether a vector is just like another, apart from having these items in its tail.
-spec fn ChunkedVector.only_changed_tail(self, before: ChunkedVector<T>, tail: [T]) -> Bool {
-  identical(@tail[..], tail)
-    and @limits == before.limits
-    and @tail_start == before.tail_start
-    and @tail_end == before.tail_end
-    and identical(@directory, before.directory)
-    and identical(@spare, before.spare)
-    and @blocks_allocated == before.blocks_allocated
-    and @blocks_released == before.blocks_released
+// Looks where the layout puts an index, and returns none if nothing is there.
+fn ChunkedVector.find(self, index: Size) -> edit T? {
+  position = layout.locate_by_table(index)
+  if not @directory.is_settled(position.block) and index >= @tail_start {
+    return @tail.get(position.offset)
+  }
+
+  @directory.item(position.block, position.offset)
 }
+
+// proved.stet shows that no call gets here. A plain index in `at` or `chunk_from` would do the same
+// job, but its guard would be copied to each call, and reported to importers as unproved.
+internal fn lost() -> never { panic("an item isn't where the layout says") }
+
+// The running code ends here. The claims are written in terms of these definitions.
 
 // Whether both vectors have the same item at each of the first `count` indexes.
 pub spec fn ChunkedVector.has_items_of(self, before: ChunkedVector<T>, count: Int) -> Bool {
@@ -661,75 +416,4 @@ spec fn ChunkedVector.rebuild_ends_within(self, pops: Int) -> Bool {
 spec fn is_in_full_block<T: Owned>(directory: Directory<T>, index: Size) -> Bool {
   number = layout.locate(index).block
   number < directory.size and directory.block(number).size == layout.block_size_at(index)
-}
-
-// Items that were kept through one change, and then through another, are as they were at first.
-proof fn still_has_items<T: Owned>(
-  first: ChunkedVector<T>,
-  second: ChunkedVector<T>,
-  third: ChunkedVector<T>,
-) {
-  require second.has_items_of(first, first.size), third.has_items_of(second, second.size)
-  claim third.has_items_of(first, first.size)
-}
-
-// A chunk and `at` agree because each gives what's stored. Comparing them directly is a long
-// search, which fails for some types of item.
-internal proof fn chunk_has_next_items<T: Owned>(vector: ChunkedVector<T>, index: Size) {
-  require index < vector.size
-
-  spec chunk = vector.chunk_from(index)
-
-  claim chunk.size > 0 and index + chunk.size <= vector.size
-  claim every offset, item in chunk { identical(item, vector.at(index + offset)) }
-
-  chunk_is_stored(vector, index)
-  prove every offset in 0..chunk.size { identical(chunk[offset], vector.at(index + offset)) } by {
-    item_is_stored(vector, index + offset)
-  }
-}
-
-// The block that holds an index.
-spec fn ChunkedVector.block_of(self, index: Size) -> List<T> {
-  require index < @size
-
-  if index >= @tail_start { @tail } else { @directory.block(layout.locate(index).block) }
-}
-
-spec fn ChunkedVector.stored(self, index: Size) -> T {
-  opaque
-
-  require index < @size
-
-  @block_of(index)[layout.locate(index).offset]
-}
-
-proof fn item_is_stored<T: Owned>(vector: ChunkedVector<T>, index: Size) {
-  require index < vector.size
-  claim identical(vector.at(index), vector.stored(index))
-}
-
-proof fn chunk_is_stored<T: Owned>(vector: ChunkedVector<T>, index: Size) {
-  require index < vector.size
-
-  spec chunk = vector.chunk_from(index)
-
-  claim chunk.size > 0 and index + chunk.size <= vector.size
-  claim every offset in 0..chunk.size { identical(chunk[offset], vector.stored(index + offset)) }
-
-  rest_of_block(vector, index)
-}
-
-proof fn rest_of_block<T: Owned>(vector: ChunkedVector<T>, index: Size) {
-  require index < vector.size
-
-  spec rest = vector.block_of(index)[layout.locate(index).offset..]
-
-  claim rest.size > 0 and index + rest.size <= vector.size
-  claim every offset in 0..rest.size { identical(rest[offset], vector.stored(index + offset)) }
-
-  if index < vector.tail_start { layout.later_index(index, vector.tail_start) }
-  prove every offset in 0..rest.size { identical(rest[offset], vector.stored(index + offset)) } by {
-    layout.later_index(index, index + offset)
-  }
 }
