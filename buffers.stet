@@ -21,8 +21,8 @@ pub fn ChunkedVector.append<T: Owned + Copy>(edit self, items: [T]) {
 
     spec before = self
 
-    // The pushes below the limit would only add to the tail, so they're done together.
-    count = min(items.size - done, @limits.push_below - @size)
+    // The pushes below the threshold would only add to the tail, so they're done together.
+    count = min(items.size - done, @thresholds.push_below - @size)
     if count > 0 {
       prove every pushes in done..done + count + 1 {
         ChunkedVector<T>.push_each.after(pushes).self

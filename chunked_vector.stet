@@ -19,7 +19,7 @@ import ./slot_limit
 pub unique type ChunkedVector<T: Owned> {
   pub readonly size: Size = 0,
 
-  limits: Limits,
+  thresholds: Thresholds,
 
   // The block that pushes and pops work on. It may be empty or full. It's kept out of the directory
   // so that most of those calls need no lookup. Its slots are for the indexes tail_start..tail_end.
@@ -36,8 +36,9 @@ pub unique type ChunkedVector<T: Owned> {
   blocks_allocated: Int = 1,
   blocks_released: Int = 0,
 }
-  // A pop above its limit finds an item in the tail. Importers can use a `where`, but not a claim.
-  where size == tail_start + tail.size and tail_start <= limits.pop_above
+  // A pop above its threshold finds an item in the tail. Importers can use a `where`, but not a
+  // claim.
+  where size == tail_start + tail.size and tail_start <= thresholds.pop_above
   claim @directory.is_on_schedule()
 
   // Each block is where the layout says, and none has outgrown the room that was reserved for it.
@@ -64,16 +65,16 @@ pub unique type ChunkedVector<T: Owned> {
     @directory.capacity >= 2 * layout.locate(@directory.built_at - 1).block
   }
 
-  // The limits are never stale.
-  claim @limits == limits_for(@directory, @tail_start, @tail_end, has_spare: @spare is not none)
+  // The thresholds are never stale.
+  claim @has_current_thresholds()
 
 // Makes an empty vector, and allocates its first block and its directory.
 pub fn ChunkedVector.new() -> ChunkedVector<T> {
   claim result.size == 0
 
   tail_end = layout.block_size_at(0)
-  limits = Limits { push_below: tail_end, pop_above: 0 }
-  ChunkedVector { limits, tail: list_with_room(tail_end), tail_end, directory: Directory.new() }
+  thresholds = Thresholds { push_below: tail_end, pop_above: 0 }
+  ChunkedVector { thresholds, tail: list_with_room(tail_end), tail_end, directory: Directory.new() }
 }
 
 // Adds an item at the end.
@@ -96,7 +97,7 @@ pub inline fn ChunkedVector.push(edit self, take item: T) {
   }
 
   // With one store of the size, at the end, a caller's loop can keep it in a register.
-  new_size: Size = if @size < @limits.push_below { @size + 1 } else { @prepare_push() }
+  new_size: Size = if @size < @thresholds.push_below { @size + 1 } else { @prepare_push() }
   @tail.push(item)
   @size = new_size
 }
@@ -120,7 +121,7 @@ pub inline fn ChunkedVector.pop(edit self) -> ignorable T? {
     @slots() >= @size + 16
   }
 
-  @size = if @size > @limits.pop_above {
+  @size = if @size > @thresholds.pop_above {
     @size - 1
   } else {
     // An importer's guards can't use the type's claims, so both answers have to be plain from here.
@@ -258,7 +259,7 @@ simd fn ChunkedVector.prepare_push(edit self) -> Size {
     @directory.step()
   }
 
-  @limits = limits_for(@directory, @tail_start, @tail_end, has_spare: @spare is not none)
+  @thresholds = Thresholds(@directory, @tail_start, @tail_end, @spare)
   @size + 1
 }
 
@@ -298,29 +299,31 @@ simd fn ChunkedVector.prepare_pop(edit self) -> Size {
     }
   }
 
-  @limits = limits_for(@directory, @tail_start, @tail_end, has_spare: @spare is not none)
+  @thresholds = Thresholds(@directory, @tail_start, @tail_end, @spare)
   @size - 1
 }
 
-// A push below one size, or a pop above the other, has nothing to do but move its item. So a single
-// comparison rules out a change of block, a release and a rebuild.
-data Limits { push_below: Size, pop_above: Size }
+// The sizes at which a call can take the quick path. A push below one, or a pop above the other,
+// has nothing to do but move its item. So a single comparison rules out a change of block, a
+// release and a rebuild.
+data Thresholds { push_below: Size, pop_above: Size }
 
-// During a rebuild, every call has a step of it to take.
-const limits_while_rebuilding = Limits { push_below: 0, pop_above: Size.largest() }
-
-fn limits_for<T: Owned>(
+// This takes the vector's fields, since a vector with stale thresholds can't be passed to a call.
+fn Thresholds.new<T: Owned>(
   directory: Directory<T>,
   start: Size,
   end: Size,
-  has_spare: Bool,
-) -> Limits {
+  spare: List<T>?,
+) -> Thresholds {
   proved require start < end
 
-  if directory.is_rebuilding() { return limits_while_rebuilding }
+  // During a rebuild, every call has a step of it to take.
+  if directory.is_rebuilding() {
+    return Thresholds { push_below: 0, pop_above: Size.largest() }
+  }
 
   // If there's a spare block, the pop that empties the tail has to release it.
-  Limits { push_below: end, pop_above: start + Int(has_spare) }
+  Thresholds { push_below: end, pop_above: start + Int(spare is not none) }
 }
 
 // A cut releases its blocks before it returns, so a longer one could outlast a callback.
@@ -338,9 +341,9 @@ fn ChunkedVector.drop_from(edit self, length: Size) -> Size {
     invariant min(length, old @size) <= @size <= old @size and @has_items_of(old self, @size)
     invariant identical(self, ChunkedVector<T>.pop_to.after(old @size - @size).self)
 
-    // The pops above the limit would only shorten the tail, so they're done together.
-    if @size > @limits.pop_above {
-      new_size = max(length, @limits.pop_above)
+    // The pops above the threshold would only shorten the tail, so they're done together.
+    if @size > @thresholds.pop_above {
+      new_size = max(length, @thresholds.pop_above)
       prove every pops in old @size - @size..old @size - new_size + 1 {
         ChunkedVector<T>.pop_to.after(pops).self
           .only_changed_tail(self, @tail[..old @size - pops - @tail_start])
@@ -397,6 +400,17 @@ pub spec fn ChunkedVector.slots(self) -> Int {
 }
 
 spec fn ChunkedVector.allocations(self) -> Int { @blocks_allocated + @directory.rebuilds }
+
+// Whether the quick path is closed during a rebuild, and otherwise open to just the calls that stay
+// in the tail and release nothing.
+spec fn ChunkedVector.has_current_thresholds(self) -> Bool {
+  if @directory.is_rebuilding() {
+    @thresholds.push_below == 0 and @thresholds.pop_above == Size.largest()
+  } else {
+    @thresholds.push_below == @tail_end
+      and @thresholds.pop_above == @tail_start + Int(@spare is not none)
+  }
+}
 
 // Whether no rebuild can begin while the size stays between `low` and `low + 16`.
 internal spec fn ChunkedVector.is_steady(self, low: Size) -> Bool {

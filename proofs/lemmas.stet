@@ -5,7 +5,7 @@ part of chunked_vector
 // Whether a vector is just like another, apart from having these items in its tail.
 spec fn ChunkedVector.only_changed_tail(self, before: ChunkedVector<T>, tail: [T]) -> Bool {
   identical(@tail[..], tail)
-    and @limits == before.limits
+    and @thresholds == before.thresholds
     and @tail_start == before.tail_start
     and @tail_end == before.tail_end
     and identical(@directory, before.directory)
