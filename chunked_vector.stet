@@ -57,6 +57,7 @@ pub unique type ChunkedVector<T: Owned> {
   claim @blocks_allocated - @blocks_released == @directory.size + 1 + Int(@spare is not none)
 
   // The directory follows a shrinking vector down the heap, so few released blocks lie below it.
+  // The number is spelled out as a check on directory.stet's `items_per_rebuild`.
   claim @directory.built_at < @tail_end + 65_536
 
   // Such a rebuild never has to wait for another, and it makes the directory smaller.
@@ -139,6 +140,8 @@ pub inline fn ChunkedVector.pop(edit self) -> ignorable T? {
 // leave it, though the items may be dropped in another order. It panics if `length` is negative.
 pub fn ChunkedVector.truncate(edit self, length: Int) -> Size {
   require length >= 0
+
+  // The number is spelled out as a check on `most_items_per_cut`.
   claim @size == max(min(length, old @size), old @size - 65_536) and result == old @size - @size
   claim @has_items_of(old self, @size)
 
@@ -326,7 +329,9 @@ fn Thresholds.new<T: Owned>(
   Thresholds { push_below: end, pop_above: start + Int(spare is not none) }
 }
 
-// A cut releases its blocks before it returns, so a longer one could outlast a callback.
+// A cut releases its blocks before it returns, so a longer one could outlast a callback. This
+// needn't equal directory.stet's `items_per_rebuild`, since a cut begins a rebuild wherever its
+// pops would.
 const most_items_per_cut = 65_536
 
 // This is apart from `truncate` because a `same as` there would make each importer prove that its
@@ -362,6 +367,9 @@ fn ChunkedVector.drop_from(edit self, length: Size) -> Size {
 // Looks where the layout puts an index, and returns none if nothing is there.
 fn ChunkedVector.find(self, index: Size) -> edit T? {
   position = layout.locate_by_table(index)
+
+  // The first test is only for speed, since the tail is never a settled block. `item` makes the
+  // same test, so the two become one, and most lookups skip the comparison with `tail_start`.
   if not @directory.is_settled(position.block) and index >= @tail_start {
     return @tail.get(position.offset)
   }

@@ -95,7 +95,8 @@ pub Chunks<T> is Iterator {
   }
 }
 
-// Like `find`, but for the rest of the block.
+// Like `find`, but for the rest of the block. It runs once for a whole chunk, so it does without
+// the shortcuts that `find` takes for speed.
 fn ChunkedVector.find_chunk(self, index: Size) -> edit [T]? {
   position = layout.locate(index)
   edit block = if index >= @tail_start { @tail } else { try @directory.get(position.block) }

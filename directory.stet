@@ -20,7 +20,8 @@ pub const entries_per_step = 8
 
 const smallest_capacity = 8
 
-// Half as many made erasing a quarter slower, and the allocator's pauses were no shorter.
+// Half as many made erasing a quarter slower, and the allocator's pauses were no shorter. It only
+// happens to equal the vector's `most_items_per_cut`.
 const items_per_rebuild = 65_536
 
 pub type Directory<T: Owned> {
