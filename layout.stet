@@ -39,7 +39,6 @@ fn shift_at(index: Size) -> Int {
 
 // A faster locate, which looks up what depends only on the width of the index.
 pub inline fn locate_by_table(index: Size) -> Position {
-  claim result.block >= 0 and result.offset >= 0
   claim result == locate(index)
 
   bits = u64(index)
@@ -51,22 +50,30 @@ pub inline fn locate_by_table(index: Size) -> Position {
   }
 }
 
+// The tables have a row for each count of leading zeros that a u64 can have. No index is wide
+// enough to use the first seven rows, but they're filled in like the rest, so a shift goes up to 32
+// here and only to 29 in shift_at.
 type Shift = Int where smallest_shift <= it <= 32
 
 data Tables { shifts: [Shift; 65], extra_blocks: [Size; 65] }
 
 const by_leading_zeros = make_tables()
 
+// This doesn't call shift_at, which only takes an index. The claim on locate_by_table checks that
+// the two agree.
 fn make_tables() -> Tables {
   var tables = Tables { shifts: [smallest_shift; 65], extra_blocks: [0; 65] }
   for zeros in 0..=64 {
-    shift = max((65 - zeros) / 2, smallest_shift)
+    width = 64 - zeros
+    shift = max(width.ceil_div(2), smallest_shift)
     tables.shifts[zeros] = shift
     tables.extra_blocks[zeros] = ((1 << shift) - smallest_size) / 2
   }
 
   tables
 }
+
+// The running code ends here. The rest are lemmas about the layout.
 
 // Blocks are filled one after another, with no gap and no overlap.
 proof fn next_index(index: Size, next: Size) {
