@@ -97,7 +97,7 @@ Where the proofs stop:
 - **That the counters match real memory, and that no block is reallocated.** test/heap.stet compares the heap with the counters after every call, in an optimized native build. It goes to 20 million Ints and back, and wanders up and down with bytes, wide records and items that own memory. It also grows clones, drops vectors, and grows 4,000 small ones side by side. A JavaScript build gives no such promise, and the bound on copying doesn't hold there. It can't reserve room in the directory or in a block of Ints, so the engine may copy one as it grows.
 - **That a push or a pop of Ints asks for no memory but what the counters show.** tests/allocations.tests counts the bytes that each call asks for, up to 30 million items and back, even if it frees as many.
 - **That emptying a vector gives its memory back a little at a time,** within the limits under "Giving memory back". On Linux, test/erasing.sh reads the resident memory as it erases up to 8 tracks together, in recordings of up to 20 minutes and drawn sessions of up to 1 GB. What's still to be given back has to stay under a limit that doesn't depend on the length, and a callback that cuts every track may give back 96 MB at most. It also checks the limit for plain items, at sizes from 1 byte to 1 MB, and the one for items that own memory, on up to two hours of Lists.
-- **That with `tasks`, tracks can be cleared in any order.** test/clearing.sh empties 2 and 8 tracks of up to 20 minutes in turn, and drawn numbers of tracks in drawn orders, by pops and by cuts. The resident memory may fall by 96 MB at most, and a second recording has to reuse what was kept. No test reads the clock.
+- **That with `tasks`, tracks can be cleared in any order.** test/erasing_with_tasks.sh empties 2 and 8 tracks of up to 20 minutes in turn, and drawn numbers of tracks in drawn orders, by pops and by cuts. The resident memory may fall by 96 MB at most, and a second recording has to reuse what was kept. No test reads the clock.
 - **That a push or a pop does no other work that grows with the size.** By the runtime's own count of steps, the slowest is the same up to 300,000 items as up to 5,000.
 - **That a call on a buffer or a range asks for no other memory, and does no work that grows with the size.** In tests/allocations.tests it asks for the same bytes as single pushes or pops, and at most one copy of each item that owns memory. test/heap.stet and test/erasing.sh run buffers too. By the count of steps, each item costs at most twice the slowest push or pop, up to 300,000 items.
 - **That a cut drops each removed item once, frees what it owned and copies none.** tests/cuts.tests records the items' cleanups, and test/heap.stet reads the heap. In tests/allocations.tests a cut asks for the same bytes as single pops. By the count of steps, each item costs at most twice the slowest pop, up to 300,000 items, and cutting Ints costs no more than taking them by buffers. No cut takes more steps than 65,536 pops, up to 10 million items.
