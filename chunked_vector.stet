@@ -67,7 +67,7 @@ pub unique type ChunkedVector<T: Owned> {
   }
 
   // The thresholds are never stale.
-  claim @has_current_thresholds()
+  claim @thresholds == @current_thresholds()
 
 // Makes an empty vector, and allocates its first block and its directory.
 pub fn ChunkedVector.new() -> ChunkedVector<T> {
@@ -409,14 +409,13 @@ pub spec fn ChunkedVector.slots(self) -> Int {
 
 spec fn ChunkedVector.allocations(self) -> Int { @blocks_allocated + @directory.rebuilds }
 
-// Whether the quick path is closed during a rebuild, and otherwise open to just the calls that stay
-// in the tail and release nothing.
-spec fn ChunkedVector.has_current_thresholds(self) -> Bool {
+// The quick path is closed during a rebuild, and otherwise open to just the calls that stay in the
+// tail and release nothing.
+spec fn ChunkedVector.current_thresholds(self) -> Thresholds {
   if @directory.is_rebuilding() {
-    @thresholds.push_below == 0 and @thresholds.pop_above == Size.largest()
+    Thresholds { push_below: 0, pop_above: Size.largest() }
   } else {
-    @thresholds.push_below == @tail_end
-      and @thresholds.pop_above == @tail_start + Int(@spare is not none)
+    Thresholds { push_below: @tail_end, pop_above: @tail_start + Int(@spare is not none) }
   }
 }
 
