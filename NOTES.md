@@ -9,7 +9,7 @@
 6. Walking the chunks, or walking or editing a range, shows me each of its items once, in order, and no other.
 7. The counters tell me the truth about the work done and the slots unused.
 8. A valid call never panics, and a push never gives up while there's memory and the vector is below its limit of 2^56 slots. If I give a bad index, the error or the panic names my line, and not one in the package.
-9. Emptying a vector gives its own blocks and directory back a little at a time, and not in a lump that grows with what it held. Wider items make larger lumps, up to README.md's limit, and memory that the items own isn't covered. A program with tasks may keep freed memory for reuse, and there I can clear tracks in any order. Without tasks, the rule holds for one vector, or for up to 8 tracks of samples that are recorded and emptied in step, if I keep nothing else that was allocated meanwhile.
+9. Erasing a vector gives its own blocks and directory back a little at a time, and not in a lump that grows with what it held. Wider items make larger lumps, up to README.md's limit, and memory that the items own isn't covered. A program with tasks may keep freed memory for reuse, and there I can erase tracks in any order. Without tasks, the rule holds for one vector, or for up to 8 tracks of samples that are recorded and erased in step, if I keep nothing else that was allocated meanwhile.
 10. A cut, or a call with a buffer, does just what the same calls would do an item at a time, down to the counters and the unused slots. So the rules above hold for each item that it adds or removes. It touches nothing outside its range, in the vector or in the buffer, and a cut never removes or changes an item before the length that I give.
 11. However long my recording, a cut does no more than 65,536 pops would, and its count is exactly how much the size fell. It stops short of the length only when it has removed that many, so a loop that cuts again ends.
 
